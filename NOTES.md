@@ -1,0 +1,25 @@
+# Notes
+
+## Open questions about the spec
+The spec is a brief, so these were decided here. README.md gives the notation.
+
+- **Is there a falsum?** The spec names only and, or, not and implies. The usual rules for "not" need
+  one, and every letter in a rule is a placeholder, so `_|_` is built in as the only constant.
+- **Does the order of premises matter?** Yes. To allow another order, the student adds a second rule
+  with the same name.
+- **Is an open assumption a fault?** No, even one in brackets, since the proof may be unfinished. It
+  is listed, and it stands to the left of `|-` in what was proved.
+- **May a step close nothing?** Yes, if it has no label. A label that closes nothing is a fault, since
+  it is a typing slip or a reach into another branch. Some textbooks do label such steps.
+- **May a branch that's continued elsewhere be used twice, as a lemma?** No. Its conclusion would be a
+  premise of two bars.
+
+## Rules that must always hold
+1. Each premise belongs to exactly one bar. If my drawing leaves that in doubt, I'm told, and nothing
+   is guessed or dropped.
+2. A placeholder stands for the same formula throughout a step, including the assumptions that the
+   step closes.
+3. An assumption is closed only by a step below it on its own branch. Every other one is listed as open.
+4. A step is marked as faulty exactly when none of my rules of that name allows it.
+5. If my rules are sound, I'm never told that I've proved something that doesn't follow.
+6. The redrawn proof is the proof that I typed.
