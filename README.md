@@ -1,0 +1,3 @@
+# prooftree
+
+Checks natural deduction proofs that are typed as trees, against rules that you supply.

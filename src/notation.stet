@@ -1,0 +1,94 @@
+// Reads a formula from one line of text.
+//
+// "not" binds tightest, then "and", then "or", then "implies". "implies" groups to the right, and
+// the other two to the left.
+import scan { Scanner }
+import unicode
+import ./formula { Formula, binary, negation }
+
+// `offset` counts bytes from the start of the text.
+pub data BadFormula { offset: Size, message: Text }
+
+table Sign    | word: Str | symbols: [Str] {
+  negation    | "not"     | ["~", "¬", "!"]
+  conjunction | "and"     | ["&", "∧", `/\`]
+  disjunction | "or"      | ["|", "∨", `\/`]
+  implication | "implies" | ["->", "→", "=>", "⊃"]
+  falsum      | "false"   | ["_|_", "⊥"]
+}
+
+pub fn parse(text: Str) -> Formula {
+  var input = scan.new(text)
+  formula = implication(edit input)
+  if input.skip_to_token() is not none {
+    fail expected(input, "a connective, or two spaces before the next premise")
+  }
+
+  formula
+}
+
+fn implication(edit input: Scanner) -> Formula {
+  left = disjunction(edit input)
+  if eat(edit input, :implication) {
+    binary(:implication, left, implication(edit input))
+  } else {
+    left
+  }
+}
+
+fn disjunction(edit input: Scanner) -> Formula {
+  var formula = conjunction(edit input)
+  while eat(edit input, :disjunction) {
+    formula = binary(:disjunction, formula, conjunction(edit input))
+  }
+
+  formula
+}
+
+fn conjunction(edit input: Scanner) -> Formula {
+  var formula = operand(edit input)
+  while eat(edit input, :conjunction) {
+    formula = binary(:conjunction, formula, operand(edit input))
+  }
+
+  formula
+}
+
+fn operand(edit input: Scanner) -> Formula {
+  if eat(edit input, :negation) { return negation(operand(edit input)) }
+  if eat(edit input, :falsum) { return :falsum }
+  if input.eat_token("(") {
+    inner = implication(edit input)
+    if not input.eat_token(")") { fail expected(input, "a connective or )") }
+    return inner
+  }
+
+  name = next_word(input)
+  if name.is_empty() or Sign.all.any(sign => sign.word == name) {
+    fail expected(input, "a formula")
+  }
+
+  _ = input.eat(name)
+  :letter(name)
+}
+
+// Skips any spaces, and then consumes the sign if it comes next, however it's spelled.
+fn eat(edit input: Scanner, sign: Sign) -> Bool {
+  _ = input.skip_to_token()
+  if next_word(input) == sign.word { return input.eat(sign.word) }
+  sign.symbols.any(symbol => input.eat(symbol))
+}
+
+// Returns the word that comes next, such as `P`, `φ₁` or `q_2'`, or "" if there's none.
+fn next_word(input: Scanner) -> Str {
+  if input.peek() is not some(first) or not unicode.is_letter(first) { return "" }
+  unicode.split_prefix_where(input.rest, continues_word).0
+}
+
+fn continues_word(c: Char) -> Bool {
+  unicode.is_letter(c) or c is '0'..='9' | '₀'..='₉' | '_' | '\'' | '′'
+}
+
+fn expected(input: Scanner, what: Str) -> BadFormula {
+  BadFormula { offset: input.offset(), message: "expected {what}" }
+}
