@@ -1,0 +1,108 @@
+// Finds the statements and bars on each line of a file, and the columns that they take up.
+import unicode
+
+// Lines and columns count from 1, and columns are those on the screen. `end` is just past the span.
+pub data Span { line: Int, start: Int, end: Int }
+
+// Something that keeps a file from being read. A faulty step isn't one of these.
+pub data Problem { line: Int, column: Int, message: Text }
+
+pub data Statement { span: Span, text: Text }
+
+// The span covers the stroke alone, and not the words at its edge.
+pub data Bar { span: Span, stroke: Stroke }
+
+// In a rule, dots join a premise to the assumptions that it may rest on.
+pub type Stroke = solid(edge: Text) | dots
+
+pub data Row { statements: List<Statement> = [], bars: List<Bar> = [] }
+
+// The least number of spaces between two things on a line.
+pub const gap = 2
+
+// Fewer dashes than this could be part of an arrow.
+pub const min_bar_width = 3
+
+pub fn Span.problem(self, message: Str) -> Problem {
+  Problem { line: @line, column: @start, message }
+}
+
+pub fn Row.is_blank(self) -> Bool { @statements.is_empty() and @bars.is_empty() }
+
+pub fn width_of(text: Str) -> Int { unicode.display_width(text) }
+
+pub fn read_rows(text: Str) -> List<Row> {
+  var rows = List<Row>()
+  for index, line in text.lines() { rows.push(read_row(line.cut('#').0.trim_end(), index + 1)) }
+  rows
+}
+
+fn read_row(text: Str, line: Int) -> Row {
+  refuse_unclear_columns(text, line)
+  var row = Row {}, column = 1
+  for part in text.split_text(" ".repeat(gap)) {
+    words = part.trim_start()
+    start = column + part.size - words.size
+    span = Span { line, start, end: start + width_of(words) }
+    column = span.end + gap
+    if words.is_empty() { continue }
+    if read_bar(words, span) is some(bar) {
+      row.bars.push(bar)
+    } else {
+      row.statements.push(Statement { span, text: words })
+    }
+  }
+
+  row
+}
+
+// A tab looks different in each editor, so any guess at its width could put a premise on the wrong
+// bar.
+fn refuse_unclear_columns(text: Str, line: Int) {
+  (before, rest) =
+    unicode.split_prefix_where(text, c => c == ' ' or not (c.is_space() or c.is_unsafe_to_print()))
+  if rest.is_empty() { return }
+  what = if rest.starts_with("\t") { "a tab" } else { "an invisible character" }
+  fail Problem {
+    line,
+    column: 1 + width_of(before),
+    message: "{what} makes the columns unclear, so use plain spaces",
+  }
+}
+
+fn read_bar(words: Str, span: Span) -> Bar? {
+  if words == ":" or words == "⋮" { return Bar { span, stroke: :dots } }
+  (left, dashes, right) = try split_at_dashes(words)
+  if split_at_dashes(right) is not none {
+    fail span.problem("two bars need two spaces between them")
+  }
+
+  if not left.is_empty() and not right.is_empty() {
+    fail span.problem("a bar has words at one edge only, and two spaces around it otherwise")
+  }
+
+  start = span.start + width_of(left)
+  Bar {
+    span: Span { ..span, start, end: start + width_of(dashes) },
+    stroke: :solid("{left}{right}".trim()),
+  }
+}
+
+// Returns the first run of dashes that's long enough for a bar, and the text on each side of it.
+fn split_at_dashes(words: Str) -> (Str, Str, Str)? {
+  var at: Size = 0
+  while at < words.size {
+    start = at + unicode.split_prefix_where(words[at..], c => not is_dash(c)).0.size
+    (dashes, after) = unicode.split_prefix_where(words[start..], is_dash)
+    at = start + dashes.size
+    if dashes.char_count() >= min_bar_width {
+      // In `----->I`, the last dash belongs to the rule's name.
+      end = if dashes.ends_with("-") and after.starts_with(">") { at - 1 } else { at }
+      return (words[..start], words[start..end], words[end..])
+    }
+  }
+
+  none
+}
+
+fn is_dash(c: Char) -> Bool { c is '-' | '─' }
