@@ -5,6 +5,7 @@
 import scan { Scanner }
 import unicode
 import ./formula { Formula, binary, negation }
+import ./page { Statement }
 
 // `offset` counts bytes from the start of the text.
 pub data BadFormula { offset: Size, message: Text }
@@ -15,6 +16,13 @@ table Sign    | word: Str | symbols: [Str] {
   disjunction | "or"      | ["|", "∨", `\/`]
   implication | "implies" | ["->", "→", "=>", "⊃"]
   falsum      | "false"   | ["_|_", "⊥"]
+}
+
+// Reads the formula between two byte offsets of a statement, and reports a mistake at its column.
+pub fn parse_within(statement: Statement, start: Size, end: Size) -> Formula {
+  parse(statement.text[start..end]) catch bad {
+    fail statement.problem_at(start + bad.offset, bad.message)
+  }
 }
 
 pub fn parse(text: Str) -> Formula {

@@ -27,6 +27,10 @@ pub fn Span.problem(self, message: Str) -> Problem {
   Problem { line: @line, column: @start, message }
 }
 
+pub fn Statement.problem_at(self, offset: Size, message: Str) -> Problem {
+  Problem { line: @span.line, column: @span.start + width_of(@text[..offset]), message }
+}
+
 pub fn Row.is_blank(self) -> Bool { @statements.is_empty() and @bars.is_empty() }
 
 pub fn width_of(text: Str) -> Int { unicode.display_width(text) }

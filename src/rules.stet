@@ -1,0 +1,75 @@
+// The student's rules. Each is drawn as one step, whose letters are placeholders.
+import ./figure { Figure }
+import ./formula { Formula }
+import ./notation
+import ./page { Statement }
+
+// Several rules may have one name, and a step can then follow any of them.
+pub data Rule { name: Text, premises: List<Premise>, conclusion: Formula }
+
+// `closable` has the patterns of the assumptions that a step may close above this premise.
+pub data Premise { pattern: Formula, closable: List<Formula> }
+
+pub fn read_rules(text: Str) -> List<Rule> {
+  figure.read_figures(text).map(drawn => read_rule(drawn))
+}
+
+fn read_rule(drawn: Figure) -> Rule {
+  stack = drawn.above else panic("every tree ends with a bar")
+  span = stack.bar.span
+  :solid(name) =
+    stack.bar.stroke else fail span.problem("a rule ends with a bar, and not with dots")
+  if name.is_empty() {
+    fail span.problem("this bar needs a rule's name, at most one space from its edge")
+  }
+
+  if name.contains("^") {
+    fail span.problem("a rule's name can't have a ^, which starts a label in a proof")
+  }
+
+  Rule {
+    name,
+    premises: stack.premises.map(premise => read_premise(premise)),
+    conclusion: read_pattern(drawn.statement),
+  }
+}
+
+fn read_premise(drawn: Figure) -> Premise {
+  var premise = Premise { pattern: read_pattern(drawn.statement), closable: [] }
+  stack = drawn.above else return premise
+  if stack.bar.stroke is not :dots { fail stack.bar.span.problem("a rule has only one bar") }
+  if stack.premises.is_empty() {
+    fail stack.bar.span.problem("these dots need an assumption over them, as in [A]")
+  }
+
+  for assumptions in stack.premises {
+    if assumptions.above is some(extra) {
+      fail extra.bar.span.problem("nothing goes over a rule's assumptions")
+    }
+
+    premise.closable.append(read_closable(assumptions.statement))
+  }
+
+  premise
+}
+
+fn read_pattern(statement: Statement) -> Formula {
+  if statement.text.starts_with("[") {
+    fail statement.span.problem("in a rule, an assumption goes over a : and its premise under that")
+  }
+
+  notation.parse_within(statement, 0, statement.text.size)
+}
+
+// Reads `[A]` or `[A, B]`.
+fn read_closable(statement: Statement) -> List<Formula> {
+  inside = statement.text.strip_prefix("[")?.strip_suffix("]")
+    else fail statement.span.problem("expected assumptions in brackets, as in [A] or [A, B]")
+  var patterns = List<Formula>(), start: Size = 1
+  for part in inside.split(',') {
+    patterns.push(notation.parse_within(statement, start, start + part.size))
+    start += part.size + 1
+  }
+
+  patterns
+}

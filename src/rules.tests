@@ -1,0 +1,64 @@
+import ./notation { parse }
+import ./page { Problem }
+
+const classical: Str = embed "../examples/classical.rules"
+
+fn rules_in(lines: [Str]) -> List<Rule> { read_rules(lines.join("\n")) }
+
+test "a premise has the assumptions that are over its dots" {
+  expect rules_in([
+    "       [A, ~B]",
+    "          :",
+    "A & ~B    C",
+    "----------- &E",
+    "     C",
+  ])
+    == [
+      Rule {
+        name: "&E",
+        premises: [
+          Premise { pattern: parse("A & ~B"), closable: [] },
+          Premise { pattern: parse("C"), closable: [parse("A"), parse("~B")] },
+        ],
+        conclusion: parse("C"),
+      },
+    ]
+}
+
+test "a rule with no premises is an axiom" {
+  expect rules_in(["------ LEM", "A | ~A"])
+    == [Rule { name: "LEM", premises: [], conclusion: parse("A | ~A") }]
+}
+
+test "the sample rules are read in order" {
+  expect read_rules(classical).map(rule => rule.name).join(" ")
+    == "&I &E &E |I |I |E ->I ->E ->E ~I ~E ~E EFQ RAA"
+}
+
+test "a mistake in a pattern is reported at its column" {
+  expect rules_in([" ¬A ∧", "---- x", " A"]) fails Problem {
+    line: 1,
+    column: 6,
+    message: "expected a formula",
+  }
+
+  expect rules_in(["[¬A, &]", " :", " B", "--- x", " A"]) fails Problem { line: 1, column: 6, .. }
+}
+
+test "a rule is one named step" {
+  expect rules_in([" A", "---", " A"]) fails Problem { line: 2, .. }
+  expect rules_in([" A", "--- x^1", " A"]) fails Problem { line: 2, .. }
+  expect rules_in(["[A]", " :", " A"]) fails Problem { line: 2, .. }
+  expect rules_in([" A", "--- x", " A", "--- y", " A"]) fails Problem {
+    line: 2,
+    message: "a rule has only one bar",
+    ..,
+  }
+}
+
+test "assumptions go in brackets, over dots" {
+  expect rules_in(["[A]", "--- x", " A"]) fails Problem { line: 1, .. }
+  expect rules_in([" A", " :", " B", "--- x", " A"]) fails Problem { line: 1, .. }
+  expect rules_in([" :", " B", "--- x", " A"]) fails Problem { line: 1, .. }
+  expect rules_in([" :", "[A]", " :", " B", "--- x", " A"]) fails Problem { line: 1, .. }
+}
