@@ -35,6 +35,11 @@ pub fn parse(text: Str) -> Formula {
   formula
 }
 
+// Whether this can follow the ^ of an assumption, or the @ of a branch.
+pub fn is_label(text: Str) -> Bool {
+  not text.is_empty() and text.chars.all(c => c is '0'..='9' | 'a'..='z' | 'A'..='Z')
+}
+
 fn implication(edit input: Scanner) -> Formula {
   left = disjunction(edit input)
   if eat(edit input, :implication) {

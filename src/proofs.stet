@@ -1,4 +1,5 @@
 // Reads the student's proofs from their figures.
+import ./branches
 import ./figure { Figure, Stack }
 import ./formula { Formula }
 import ./notation
@@ -26,7 +27,7 @@ pub fn Proof.formula(self) -> Formula {
 }
 
 pub fn read_proofs(text: Str) -> List<Proof> {
-  figure.read_figures(text).map(drawn => read_proof(drawn))
+  branches.join(figure.read_figures(text)).map(drawn => read_proof(drawn))
 }
 
 fn read_proof(drawn: Figure) -> Proof {
@@ -36,7 +37,9 @@ fn read_proof(drawn: Figure) -> Proof {
 
 fn read_step(statement: Statement, stack: Stack) -> Step {
   span = stack.bar.span
-  :solid(edge) = stack.bar.stroke else fail span.problem("dots are only for rules")
+  :solid(edge) = stack.bar.stroke else fail span.problem(
+    "dots are only for rules (to continue a branch elsewhere, write P @name)"
+  )
   (name, after_name) = edge.cut('^')
   if name.is_empty() {
     fail span.problem("this bar needs a rule's name, at most one space from its edge")
@@ -45,7 +48,7 @@ fn read_step(statement: Statement, stack: Stack) -> Step {
   var labels = List<Text>()
   if after_name is some(listed) {
     for label in listed.split(',') {
-      if not is_label(label.trim()) {
+      if not notation.is_label(label.trim()) {
         fail span.problem("expected labels after the ^, as in ->I^1 or |E^2,3")
       }
 
@@ -74,13 +77,9 @@ fn read_assumption(statement: Statement) -> Assumption {
 
   (opening, after) = text.cut(']')
   formula = notation.parse_within(statement, 1, opening.size)
-  if after?.strip_prefix("^") is some(label) and is_label(label) {
+  if after?.strip_prefix("^") is some(label) and notation.is_label(label) {
     return Assumption { formula, label, span }
   }
 
   fail statement.problem_at(opening.size, "expected ] and a label, as in [P]^1")
-}
-
-fn is_label(text: Str) -> Bool {
-  not text.is_empty() and text.chars.all(c => c is '0'..='9' | 'a'..='z' | 'A'..='Z')
 }

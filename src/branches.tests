@@ -1,0 +1,79 @@
+import ./helpers { outline }
+import ./page { Problem }
+import ./proofs
+
+// Each piece is one step: its premises, its rule and its conclusion. They end on lines 3, 7, 11 and
+// so on.
+fn joined(pieces: [(Str, Str, Str)]) -> List<Text> {
+  text = pieces
+    .map(((premises, rule, conclusion)) => "{premises}\n{"-".repeat(20)} {rule}\n{conclusion}\n")
+    .join("\n")
+  proofs.read_proofs(text).map(tree => outline(tree))
+}
+
+test "a branch can come before or after its place, and have branches of its own" {
+  expect joined([
+    ("P", "x", "Q @first"),
+    ("R and S @2  T", "z", "U"),
+    ("Q @first", "y", "(R & S) @2"),
+    ("P", "w", "V"),
+  ]) == ["z(y(x(P) Q) R & S, T) U", "w(P) V"]
+}
+
+test "a branch is a premise of only one bar" {
+  expect joined([("P", "x", "Q @a"), ("Q @a  Q @a", "y", "R")]) fails Problem {
+    line: 5,
+    column: 7,
+    ..,
+  }
+
+  expect joined([("P", "x", "Q @a"), ("Q @a", "y", "R"), ("Q @a", "y", "S")]) fails Problem {
+    line: 9,
+    column: 1,
+    message: "the branch @a is already a premise on line 5, and can only belong to one bar",
+  }
+}
+
+test "a branch has to end with the formula that stands for it" {
+  expect joined([("P", "x", "Q @a"), ("R @a", "y", "S")]) fails Problem {
+    line: 5,
+    column: 1,
+    message: "the branch @a ends with Q on line 3, which is another formula",
+  }
+}
+
+test "a tag has one branch and one place" {
+  expect joined([("Q @a", "y", "R")]) fails Problem {
+    line: 1,
+    message: "no branch ends with @a",
+    ..,
+  }
+
+  expect joined([("P", "x", "Q @a"), ("P", "y", "R")]) fails Problem { line: 3, .. }
+  expect joined([("P", "x", "Q @a"), ("P", "y", "Q @a"), ("Q @a", "z", "R")]) fails Problem {
+    line: 7,
+    ..,
+  }
+}
+
+test "a branch can't rest on itself" {
+  expect joined([("P @a", "x", "P @a")]) fails Problem { line: 3, .. }
+  expect joined([("P @a", "x", "P @b"), ("P @b", "x", "P @a")]) fails Problem { line: 3, .. }
+  expect joined([("P @a", "x", "P @a"), ("P @a", "y", "Q")]) fails Problem { line: 1, .. }
+}
+
+test "a tag is a word, after a formula at the top or the bottom of a tree" {
+  expect joined([(each("P @", "P @a b", "P @a@b"), "x", "Q")]) fails Problem {
+    line: 1,
+    column: 3,
+    ..,
+  }
+
+  expect joined([("P", "x", "Q @a"), ("@a", "y", "R")]) fails Problem {
+    line: 5,
+    message: "expected a formula",
+    ..,
+  }
+
+  expect joined([("P", "x", "Q @a\n--- y\nR")]) fails Problem { line: 3, .. }
+}
