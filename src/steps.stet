@@ -1,0 +1,145 @@
+// Decides whether the rules allow one step.
+//
+// Here `open` has a list for each of the step's premises, of the assumptions that it rests on.
+import ./matching { Bindings, Demand, Mismatch, fits, meets_all }
+import ./proofs { Assumption, Step }
+import ./rules { Rule }
+
+pub type Objection =
+  | unknown_rule
+  | idle_label(Text)       // No open assumption above the step has this label.
+  | misfits(List<Misfit>)  // There's one for each rule that has the step's name.
+
+pub data Misfit { rule: Rule, reason: Reason }
+
+pub type Reason = premise_count | unmet(Part, Demand, Mismatch)
+
+pub type Part = premise(Size) | conclusion | closed(Closing)
+
+// An assumption that a step sets out to close, above one of its premises.
+pub data Closing { premise: Size, assumption: Assumption }
+
+// The step is this rule, with the same bindings in its premises, its conclusion and all that it
+// closes.
+pub spec fn is_instance(
+  step: Step,
+  open: [List<Assumption>],
+  rule: Rule,
+  bindings: Bindings,
+) -> Bool {
+  step.premises.size == rule.premises.size
+    and open.size == rule.premises.size
+    and fits(step.conclusion, rule.conclusion, bindings)
+    and (every i, premise in rule.premises {
+      fits(step.premises[i].formula(), premise.pattern, bindings)
+    })
+    and every i, premise in rule.premises {
+      every assumption in open[i] {
+        if assumption.label is some(label) and step.labels.has(label) {
+          any pattern in premise.closable { fits(assumption.formula, pattern, bindings) }
+        }
+      }
+    }
+}
+
+pub spec fn is_allowed(step: Step, open: [List<Assumption>], rules: [Rule]) -> Bool {
+  (every label in step.labels {
+    any assumptions in open {
+      any assumption in assumptions { assumption.label == label }
+    }
+  })
+    and any rule in rules {
+      rule.name == step.rule and any bindings: Bindings { is_instance(step, open, rule, bindings) }
+    }
+}
+
+pub fn objection(step: Step, open: [List<Assumption>], rules: [Rule]) -> Objection? {
+  proved require open.size == step.premises.size
+  claim (result is none) == is_allowed(step, open, rules)
+
+  var misfits = List<Misfit>()
+  for done, rule in rules {
+    invariant every tried in rules[..done] {
+      tried.name != step.rule
+        or not any bindings: Bindings { is_instance(step, open, tried, bindings) }
+    }
+
+    if rule.name != step.rule { continue }
+    reason = misfit(step, open, rule)
+      else return idle_label(step, open).map(label => Objection.idle_label(label))
+    misfits.push(Misfit { rule, reason })
+  }
+
+  if misfits.is_empty() { :unknown_rule } else { :misfits(misfits) }
+}
+
+pub fn names(step: Step, assumption: Assumption) -> Bool {
+  assumption.label is some(label) and step.labels.has(label)
+}
+
+fn idle_label(step: Step, open: [List<Assumption>]) -> Text? {
+  step.labels.first_where(
+    label => not open.any(assumptions => assumptions.any(each => each.label == label))
+  )
+}
+
+fn misfit(step: Step, open: [List<Assumption>], rule: Rule) -> Reason? {
+  proved require open.size == step.premises.size
+  claim (result is none) == any bindings: Bindings { is_instance(step, open, rule, bindings) }
+
+  if step.premises.size != rule.premises.size { return :premise_count }
+  parts = parts_of(step, open)
+  demands = parts.map(part => demand_on(part, step, rule))
+  prove every bindings: Bindings {
+    meets_all(demands, bindings) == is_instance(step, open, rule, bindings)
+  }
+
+  unmet = try matching.first_unmet(demands)
+  :unmet(parts[unmet.index], demands[unmet.index], unmet.mismatch)
+}
+
+// Lists all that has to match the rule, in the order that a reader would check it.
+fn parts_of(step: Step, open: [List<Assumption>]) -> List<Part> {
+  claim every part in result { is_part(part, step, open) }
+  claim result.has(:conclusion)
+  claim every i in 0..step.premises.size { result.has(:premise(i)) }
+  claim every premise, assumptions in open {
+    every assumption in assumptions {
+      if names(step, assumption) { result.has(:closed(Closing { premise, assumption })) }
+    }
+  }
+
+  var parts = List.filled_by(step.premises.size, i => Part.premise(i))
+  parts.push(:conclusion)
+  for premise, assumptions in open {
+    for assumption in assumptions {
+      if names(step, assumption) { parts.push(:closed(Closing { premise, assumption })) }
+    }
+  }
+
+  parts
+}
+
+spec fn is_part(part: Part, step: Step, open: [List<Assumption>]) -> Bool {
+  match part {
+    :premise(i) => i < step.premises.size
+    :conclusion => true
+    :closed(closing) => closing.premise < open.size
+      and open[closing.premise].has(closing.assumption)
+      and names(step, closing.assumption)
+  }
+}
+
+fn demand_on(part: Part, step: Step, rule: Rule) -> Demand {
+  match part {
+    :premise(i) => Demand {
+      formula: step.premises[i].formula(),
+      patterns: [rule.premises[i].pattern],
+    }
+    :conclusion => Demand { formula: step.conclusion, patterns: [rule.conclusion] }
+    :closed(closing) => Demand {
+      formula: closing.assumption.formula,
+      patterns: rule.premises[closing.premise].closable,
+    }
+  }
+}

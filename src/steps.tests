@@ -1,0 +1,57 @@
+import ./notation { parse }
+import ./proofs
+import ./rules { read_rules }
+
+const classical: Str = embed "../examples/classical.rules"
+
+// Judges a step whose premises are all assumptions.
+fn judge(premises: Str, edge: Str, conclusion: Str, rules: Str = classical) -> Objection? {
+  [:step(step)] = proofs.read_proofs("{premises}\n{"-".repeat(40)} {edge}\n{conclusion}")
+    else panic("it's one step")
+  open = step.premises.map(premise => {
+    :assumption(assumption) = premise else panic("it's one step")
+    List.filled(1, assumption)
+  })
+
+  objection(step, open, read_rules(rules))
+}
+
+test "a step can follow any rule that has its name, and no other" {
+  expect judge("P & Q", "&E", each("P", "Q")) is none
+  expect judge("P & Q", "&E", "R") is some(:misfits([_, _]))
+  expect judge("P & Q", "|I", "P") is some(:misfits(_))
+  expect judge("P & Q", "&e", "P") == :unknown_rule
+}
+
+test "premises have to be as many as the rule's, and in its order" {
+  expect judge("P  Q", "&I", "P & Q") is none
+  expect judge(each("", "P", "P  Q  R"), "&I", "P & Q")
+    is some(:misfits([Misfit { reason: :premise_count, .. }]))
+  expect judge("Q  P", "&I", "P & Q")
+    is some(:misfits([Misfit { reason: :unmet(:conclusion, _, _), .. }]))
+}
+
+test "a closed assumption has to fit the same placeholders" {
+  expect judge("[P]^1", "->I^1", "P -> P") is none
+  expect judge("[P]^1", "->I^1", "Q -> P")
+      is some(:misfits([Misfit { reason: :unmet(:closed(_), _, mismatch), .. }]))
+    and mismatch == :clash("A", parse("Q"), parse("P"))
+}
+
+test "an assumption is closed only above a premise where the rule says so" {
+  expect judge("P | P  [P]^1  [P]^2", "|E^1,2", "P") is none
+  expect judge("P | Q  [P]^1  [P]^1", "|E^1", "P") is some(:misfits(_))
+  expect judge("[P | P]^1  P  P", "|E^1", "P") is some(:misfits(_))
+  expect judge("[P]^1  Q", "&I^1", "P & Q") is some(:misfits(_))
+}
+
+test "a step needn't close anything, but each of its labels has to" {
+  expect judge("Q", "->I", "P -> Q") is none
+  expect judge("[P]^1", "->I^1,2", "P -> P") == :idle_label("2")
+}
+
+test "a placeholder that's only in assumptions still stands for one formula" {
+  cases = ["[A]  [~A]", " :    :", " C    C", "-------- cases", " C"].join("\n")
+  expect judge("[P]^1  P", "cases^1", "P", cases) is none
+  expect judge("[~P]^1  [~P]^1", "cases^1", "~P", cases) is some(:misfits(_))
+}
