@@ -1,0 +1,69 @@
+// Checks every step of a proof, and tracks which assumptions are still open.
+import ./proofs { Assumption, Proof, Step }
+import ./page { Span }
+import ./rules { Rule }
+import ./steps { Objection, is_allowed }
+
+pub data Fault { span: Span, rule: Text, objection: Objection }
+
+// The open assumptions run from left to right, and each fault comes after those above it.
+pub data Verdict { open: List<Assumption>, faults: List<Fault> }
+
+// A step closes the assumptions above it that have its labels, unless it's faulty.
+pub spec fn open_in(tree: Proof, rules: [Rule]) -> [Assumption] {
+  match tree {
+    :assumption(assumption) => [assumption]
+    :step(step) => {
+      open = step.premises.map(premise => open_in(premise, rules))
+      above = open.flat_map(assumptions => assumptions)
+      if not is_allowed(step, open, rules) { return above }
+      above.filter(assumption => not (assumption.label is some(label) and step.labels.has(label)))
+    }
+  }
+}
+
+// The bars of the steps that no rule allows.
+pub spec fn faulty_in(tree: Proof, rules: [Rule]) -> [Span] {
+  :step(step) = tree else return []
+  above = step.premises.flat_map(premise => faulty_in(premise, rules))
+  open = step.premises.map(premise => open_in(premise, rules))
+  if is_allowed(step, open, rules) { above } else { above + [step.span] }
+}
+
+pub fn check(tree: Proof, rules: [Rule]) -> Verdict {
+  claim result.open == open_in(tree, rules)
+  claim result.faults.map(fault => fault.span) == faulty_in(tree, rules)
+
+  step = match tree {
+    :assumption(assumption) => return Verdict { open: [assumption], faults: [] }
+    :step(step) => step
+  }
+
+  var open = List<List<Assumption>>(), faults = List<Fault>()
+  for done, premise in step.premises {
+    invariant open == step.premises[..done].map(each => open_in(each, rules))
+    invariant faults.map(fault => fault.span)
+      == step.premises[..done].flat_map(each => faulty_in(each, rules))
+
+    verdict = check(premise, rules)
+    open.push(take verdict.open)
+    faults.append(take verdict.faults)
+  }
+
+  objection = steps.objection(step, open, rules)
+  var above = flatten(open)
+  match take objection {
+    some(reason) => faults.push(Fault { span: step.span, rule: step.rule, objection: reason })
+    none => above.retain(assumption => not steps.names(step, assumption))
+  }
+
+  Verdict { open: above, faults }
+}
+
+fn flatten(take lists: List<List<Assumption>>) -> List<Assumption> {
+  claim result == (old lists).flat_map(list => list)
+
+  var all = List<Assumption>()
+  for list in take lists { all.append(list) }
+  all
+}
