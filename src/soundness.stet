@@ -1,0 +1,129 @@
+// What must never happen, stated without looking at how steps are matched. None of this runs.
+import ./check { check, faulty_in, open_in }
+import ./formula { Formula }
+import ./matching { Bindings, fits }
+import ./proofs { Assumption, Proof }
+import ./rules { Rule }
+import ./steps { is_allowed, is_instance }
+
+// The assumption is in the proof, and no step on the way down from it has its label.
+spec fn has_no_closer(wanted: Assumption, tree: Proof) -> Bool {
+  match tree {
+    :assumption(assumption) => assumption == wanted
+    :step(step) => (every label in step.labels { wanted.label != label })
+      and any premise in step.premises { has_no_closer(wanted, premise) }
+  }
+}
+
+// Whatever the rules are, and whatever other branches say, such an assumption is listed as open.
+pub proof fn only_its_own_branch_closes(assumption: Assumption, tree: Proof, rules: [Rule]) {
+  require has_no_closer(assumption, tree)
+  claim check(tree, rules).open.has(assumption)
+
+  stays_open(assumption, tree, rules)
+}
+
+// The usual truth tables, where `truths` lists the letters that are true.
+spec fn is_true(formula: Formula, truths: [Text]) -> Bool {
+  match formula {
+    :letter(name) => truths.has(name)
+    :falsum => false
+    :negation(inner) => not is_true(inner.value, truths)
+    :binary(:conjunction, left, right) =>
+      is_true(left.value, truths) and is_true(right.value, truths)
+    :binary(:disjunction, left, right) =>
+      is_true(left.value, truths) or is_true(right.value, truths)
+    :binary(:implication, left, right) =>
+      not is_true(left.value, truths) or is_true(right.value, truths)
+  }
+}
+
+// The conclusion is true if each premise is true wherever its closable assumptions are.
+spec fn holds(rule: Rule, truths: [Text]) -> Bool {
+  is_true(rule.conclusion, truths) or any premise in rule.premises {
+    not is_true(premise.pattern, truths)
+      and every pattern in premise.closable { is_true(pattern, truths) }
+  }
+}
+
+spec fn are_sound(rules: [Rule]) -> Bool {
+  every rule in rules {
+    every truths: List<Text> { holds(rule, truths) }
+  }
+}
+
+// With sound rules, a proof that has no faults never leads from true assumptions to a false
+// conclusion.
+pub proof fn what_is_proved_follows(tree: Proof, rules: [Rule], truths: [Text]) {
+  require are_sound(rules), check(tree, rules).faults.is_empty()
+  require every assumption in check(tree, rules).open { is_true(assumption.formula, truths) }
+  claim is_true(tree.formula(), truths)
+
+  tree_keeps_truth(tree, rules, truths)
+}
+
+// The rest of this file is the two proofs, each by induction on the tree.
+
+proof fn stays_open(assumption: Assumption, tree: Proof, rules: [Rule]) {
+  claim if has_no_closer(assumption, tree) { open_in(tree, rules).has(assumption) }
+
+  if tree is :step(step) {
+    prove every premise in step.premises {
+      if has_no_closer(assumption, premise) { open_in(premise, rules).has(assumption) }
+    } by {
+      stays_open(assumption, premise, rules)
+    }
+  }
+}
+
+spec fn follows(tree: Proof, open: [Assumption], truths: [Text]) -> Bool {
+  is_true(tree.formula(), truths)
+    or any assumption in open { not is_true(assumption.formula, truths) }
+}
+
+proof fn tree_keeps_truth(tree: Proof, rules: [Rule], truths: [Text]) {
+  require are_sound(rules), faulty_in(tree, rules).size == 0
+  claim follows(tree, open_in(tree, rules), truths)
+
+  if tree is :step(step) {
+    open = step.premises.map(premise => open_in(premise, rules))
+    prove is_allowed(step, open, rules)
+    prove every premise in step.premises { faulty_in(premise, rules).size == 0 }
+    prove every premise in step.premises { follows(premise, open_in(premise, rules), truths) } by {
+      tree_keeps_truth(premise, rules, truths)
+    }
+
+    prove every i in 0..open.size {
+      every assumption in open[i] {
+        steps.names(step, assumption) or open_in(tree, rules).has(assumption)
+      }
+    }
+
+    prove every rule in rules {
+      every bindings: Bindings {
+        if is_instance(step, open, rule, bindings) { follows(tree, open_in(tree, rules), truths) }
+      }
+    } by {
+      placeholders = true_placeholders(bindings, truths)
+      prove holds(rule, placeholders)
+      prove every formula: Formula {
+        every pattern: Formula {
+          if fits(formula, pattern, bindings) {
+            is_true(formula, truths) == is_true(pattern, placeholders)
+          }
+        }
+      } by {
+        fit_keeps_truth(formula, pattern, bindings, truths)
+      }
+    }
+  }
+}
+
+spec fn true_placeholders(bindings: Bindings, truths: [Text]) -> [Text] {
+  bindings.keys().filter(name => bindings.get(name) is some(formula) and is_true(formula, truths))
+}
+
+proof fn fit_keeps_truth(formula: Formula, pattern: Formula, bindings: Bindings, truths: [Text]) {
+  require fits(formula, pattern, bindings)
+  claim is_true(formula, truths) == is_true(pattern, true_placeholders(bindings, truths))
+}
