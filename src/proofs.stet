@@ -1,7 +1,7 @@
 // Reads the student's proofs from their figures.
 import ./branches
 import ./figure { Figure, Stack }
-import ./formula { Formula }
+import ./formula { Formula, Style }
 import ./notation
 import ./page { Span, Statement }
 
@@ -24,6 +24,11 @@ pub fn Proof.formula(self) -> Formula {
     :assumption(assumption) => assumption.formula
     :step(step) => step.conclusion
   }
+}
+
+pub fn Assumption.show(self, style: Style) -> Text {
+  shown = @formula.show(style)
+  if @label is some(label) { "[{shown}]^{label}" } else { shown }
 }
 
 pub fn read_proofs(text: Str) -> List<Proof> {

@@ -12,7 +12,7 @@ pub type Objection =
 
 pub data Misfit { rule: Rule, reason: Reason }
 
-pub type Reason = premise_count | unmet(Part, Demand, Mismatch)
+pub type Reason = premise_count(Size) | unmet(Part, Demand, Mismatch)
 
 pub type Part = premise(Size) | conclusion | closed(Closing)
 
@@ -87,7 +87,7 @@ fn misfit(step: Step, open: [List<Assumption>], rule: Rule) -> Reason? {
   proved require open.size == step.premises.size
   claim (result is none) == any bindings: Bindings { is_instance(step, open, rule, bindings) }
 
-  if step.premises.size != rule.premises.size { return :premise_count }
+  if step.premises.size != rule.premises.size { return :premise_count(step.premises.size) }
   parts = parts_of(step, open)
   demands = parts.map(part => demand_on(part, step, rule))
   prove every bindings: Bindings {

@@ -26,7 +26,7 @@ test "a step can follow any rule that has its name, and no other" {
 test "premises have to be as many as the rule's, and in its order" {
   expect judge("P  Q", "&I", "P & Q") is none
   expect judge(each("", "P", "P  Q  R"), "&I", "P & Q")
-    is some(:misfits([Misfit { reason: :premise_count, .. }]))
+    is some(:misfits([Misfit { reason: :premise_count(_), .. }]))
   expect judge("Q  P", "&I", "P & Q")
     is some(:misfits([Misfit { reason: :unmet(:conclusion, _, _), .. }]))
 }
