@@ -4,7 +4,7 @@
 // the other two to the left.
 import scan { Scanner }
 import unicode
-import ./formula { Formula, binary, negation }
+import ./formula { Formula, Style, binary, negation }
 import ./page { Statement }
 
 // `offset` counts bytes from the start of the text.
@@ -33,6 +33,13 @@ pub fn parse(text: Str) -> Formula {
   }
 
   formula
+}
+
+// Output uses the signs of print only if the student does.
+pub fn style_of(source: Str) -> Style {
+  has_sign = source.lines()
+    .any(line => line.cut('#').0.chars.any(c => c is '¬' | '∧' | '∨' | '→' | '⊃' | '⊥' | '─'))
+  if has_sign { :unicode } else { :ascii }
 }
 
 // Whether this can follow the ^ of an assumption, or the @ of a branch.

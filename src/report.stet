@@ -1,13 +1,30 @@
-// Puts a verdict into words.
+// Checks each proof in a file, and puts the verdicts into words.
 import ./check { Fault, Verdict }
 import ./formula { Formula, Style }
 import ./page { Span }
 import ./proofs { Assumption, Proof }
+import ./notation
 import ./rules { Rule }
 import ./steps { Part, Reason }
 
+pub data Report { text: Text, has_faults: Bool }
+
+pub fn check_all(source: Str, rules: [Rule]) -> Report {
+  style = notation.style_of(source)
+  var sections = List<Text>(), has_faults = false
+  for index, tree in proofs.read_proofs(source) {
+    :step(last) = tree else panic("every proof ends with a bar")
+    verdict = check.check(tree, rules)
+    if not verdict.faults.is_empty() { has_faults = true }
+    sections.push("# Proof {index + 1}, which ends on line {last.span.line + 1}\n")
+    sections.push(describe(tree, verdict, style).map(line => "# {line}\n").join(""))
+  }
+
+  Report { text: sections.join("\n"), has_faults }
+}
+
 // Explains each fault, lists the open assumptions, and says what was proved.
-pub fn describe(tree: Proof, verdict: Verdict, style: Style) -> List<Text> {
+fn describe(tree: Proof, verdict: Verdict, style: Style) -> List<Text> {
   var lines = List<Text>()
   for index, fault in verdict.faults {
     lines.push("(!{index + 1}) The step at {place(fault.span)} is faulty.")

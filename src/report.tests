@@ -1,5 +1,3 @@
-import ./check
-import ./proofs
 import ./rules { read_rules }
 
 const classical: Str = embed "../examples/classical.rules"

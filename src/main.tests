@@ -1,0 +1,58 @@
+// These tests run the real main on a simulated machine.
+import server/scenarios { CommandResult, run_command, write_file }
+
+const classical: Str = embed "../examples/classical.rules"
+const right = "P & Q\n----- &E\nQ\n"
+const wrong = "P | Q\n----- &E\nQ\n"
+
+fn with_tool(scene: fn()) {
+  scenarios.run(main, autostart: false, files: [("rules", classical), ("right", right)], scene)
+}
+
+fn refusal(message: Str) -> CommandResult {
+  CommandResult { exit_code: 2, stderr: "prooftree: {message}\n" }
+}
+
+test "a right proof exits with 0, from a file or standard input" with scenarios {
+  with_tool(() => {
+    expect run_command(each("rules right", "rules", "rules -"), input: right) == CommandResult {
+      stdout: """
+        # Proof 1, which ends on line 3
+
+        # Open assumptions:
+        #   P & Q at 1:1
+        # Proved: P & Q |- Q
+
+        """,
+    }
+  })
+}
+
+test "a faulty step in any proof exits with 1, and the others are still checked" with scenarios {
+  with_tool(() => {
+    ran = run_command("rules", input: each("{wrong}\n{right}", "{right}\n{wrong}"))
+    expect ran.exit_code == 1 and ran.stderr == ""
+    expect ran.stdout.count("# Not proved: 1 faulty step.\n") == 1
+    expect ran.stdout.count("# Proved: P & Q |- Q\n") == 1
+  })
+}
+
+test "the output has the signs of print if the proofs do" with scenarios {
+  with_tool(() => {
+    expect run_command("rules", input: right.replace("P &", "P ∧")).stdout.ends_with("P ∧ Q ⊢ Q\n")
+    expect run_command("rules", input: "{right}# ∧").stdout.ends_with("P & Q |- Q\n")
+  })
+}
+
+test "a file that can't be used exits with 2, and is named" with scenarios {
+  with_tool(() => {
+    write_file("bad", "P &\n--- x\nP")
+    write_file("empty", "# nothing yet\n")
+    expect run_command(each("bad right", "rules bad")) == refusal("bad:1:4: expected a formula")
+    expect run_command(each("gone right", "rules gone")) == refusal("gone: no such file or folder")
+    expect run_command("empty right") == refusal("empty: has no rules")
+    expect run_command("rules empty") == refusal("empty: has no proofs")
+    expect run_command("rules", input: [0xff]) == refusal("standard input: isn't UTF-8 text")
+    expect run_command("").exit_code == 2
+  })
+}
