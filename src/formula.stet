@@ -13,9 +13,9 @@ pub type Formula =
   | negation(Frozen<Formula>)
   | binary(Connective, Frozen<Formula>, Frozen<Formula>)
 
-pub table Style | negation: Str | falsum: Str | turnstile: Str {
-  ascii         | "~"           | "_|_"       | "|-"
-  unicode       | "¬"           | "⊥"         | "⊢"
+pub table Style | negation: Str | falsum: Str | turnstile: Str | dash: Str {
+  ascii         | "~"           | "_|_"       | "|-"           | "-"
+  unicode       | "¬"           | "⊥"         | "⊢"            | "─"
 }
 
 pub fn negation(take inner: Formula) -> Formula { :negation(Frozen.of(inner)) }

@@ -19,6 +19,10 @@ test "a right proof exits with 0, from a file or standard input" with scenarios 
       stdout: """
         # Proof 1, which ends on line 3
 
+        P & Q
+        ----- &E
+          Q
+
         # Open assumptions:
         #   P & Q at 1:1
         # Proved: P & Q |- Q

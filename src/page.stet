@@ -35,6 +35,9 @@ pub fn Row.is_blank(self) -> Bool { @statements.is_empty() and @bars.is_empty() 
 
 pub fn width_of(text: Str) -> Int { unicode.display_width(text) }
 
+// What's drawn after the name of a faulty step.
+pub fn mark(number: Int) -> Text { "(!{number})" }
+
 pub fn read_rows(text: Str) -> List<Row> {
   var rows = List<Row>()
   for index, line in text.lines() { rows.push(read_row(line.cut('#').0.trim_end(), index + 1)) }
@@ -88,8 +91,15 @@ fn read_bar(words: Str, span: Span) -> Bar? {
   start = span.start + width_of(left)
   Bar {
     span: Span { ..span, start, end: start + width_of(dashes) },
-    stroke: :solid("{left}{right}".trim()),
+    stroke: :solid(without_marks("{left}{right}")),
   }
+}
+
+// Marks are ignored, so that a redrawn proof can be mended and checked again.
+fn without_marks(edge: Str) -> Text { edge.words().filter(word => not is_mark(word)).join(" ") }
+
+fn is_mark(word: Str) -> Bool {
+  word.strip_prefix("(!")?.strip_suffix(")")?.parse_digits(10) is not none
 }
 
 // Returns the first run of dashes that's long enough for a bar, and the text on each side of it.

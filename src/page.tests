@@ -23,6 +23,10 @@ test "a bar's name is at either edge, and is no part of its width" {
   expect found(":  ⋮") == ["1..2 dots", "4..5 dots"]
 }
 
+test "a fault's mark is no part of a name" {
+  expect found("--- ->I^1 (!12)  --- (!I)") == ["1..4 bar ->I^1", "18..21 bar (!I)"]
+}
+
 test "comments and line endings are ignored" {
   expect found("\u{feff}P\t# a\tcomment --- \r\n") == ["1..2 P"]
   expect found("  # only a comment").is_empty()

@@ -4,11 +4,13 @@ import ./formula { Formula, Style }
 import ./page { Span }
 import ./proofs { Assumption, Proof }
 import ./notation
+import ./redraw { redraw }
 import ./rules { Rule }
 import ./steps { Part, Reason }
 
 pub data Report { text: Text, has_faults: Bool }
 
+// All but the drawings are comments, so the report is itself a file of the same proofs.
 pub fn check_all(source: Str, rules: [Rule]) -> Report {
   style = notation.style_of(source)
   var sections = List<Text>(), has_faults = false
@@ -17,17 +19,24 @@ pub fn check_all(source: Str, rules: [Rule]) -> Report {
     verdict = check.check(tree, rules)
     if not verdict.faults.is_empty() { has_faults = true }
     sections.push("# Proof {index + 1}, which ends on line {last.span.line + 1}\n")
+    sections.push(redraw(tree, marks_of(verdict), style))
     sections.push(describe(tree, verdict, style).map(line => "# {line}\n").join(""))
   }
 
   Report { text: sections.join("\n"), has_faults }
 }
 
+fn marks_of(verdict: Verdict) -> Map<Span, Int> {
+  var marks = Map<Span, Int>()
+  for index, fault in verdict.faults { marks[fault.span] = index + 1 }
+  marks
+}
+
 // Explains each fault, lists the open assumptions, and says what was proved.
 fn describe(tree: Proof, verdict: Verdict, style: Style) -> List<Text> {
   var lines = List<Text>()
   for index, fault in verdict.faults {
-    lines.push("(!{index + 1}) The step at {place(fault.span)} is faulty.")
+    lines.push("{page.mark(index + 1)} The step at {place(fault.span)} is faulty.")
     for line in explain(fault, style) { lines.push("  {line}") }
   }
 

@@ -44,3 +44,30 @@ test "each kind of fault has its reason" {
   expect described("P", "->I^7", "Q -> P")[1]
     .starts_with("  No open assumption above it has the label 7,")
 }
+
+test "each faulty step has the mark that its explanation has" {
+  source =
+    ["P       Q", "---a    ---b", "P       Q", "--------- &I", "P & Q", "---c", "R"].join("\n")
+  expect check_all(source, read_rules(classical)).text.lines() == [
+    "# Proof 1, which ends on line 7",
+    "",
+    " P            Q",
+    "--- a (!1)   --- b (!2)",
+    " P            Q",
+    " -------------- &I",
+    "     P & Q",
+    "     ----- c (!3)",
+    "       R",
+    "",
+    "# (!1) The step at 2:1 is faulty.",
+    "#   No rule is named a.",
+    "# (!2) The step at 2:9 is faulty.",
+    "#   No rule is named b.",
+    "# (!3) The step at 6:1 is faulty.",
+    "#   No rule is named c.",
+    "# Open assumptions:",
+    "#   P at 1:1",
+    "#   Q at 1:9",
+    "# Not proved: 3 faulty steps.",
+  ]
+}

@@ -1,0 +1,124 @@
+// Packs the pieces of a tree together, in a way that reads back as the same tree.
+//
+// Each premise slides left until one of its lines comes near its neighbors', so a wide branch can
+// hang over a short one.
+import ./page { width_of }
+
+// One more space than the reader needs, so that a person can tell premises apart at a glance.
+const gap = page.gap + 1
+
+// Columns can be negative, since a drawing grows to both sides of its first statement.
+data Cell { column: Int, text: Text }
+
+// No other branch may use the columns from `start` to `end`.
+data Line { cells: List<Cell>, start: Int, end: Int }
+
+// The first line is the one at the bottom.
+pub type Drawing { lines: Deque<Line>, start: Int, end: Int }
+
+// What a step adds under its premises. The bar is made by repeating `dash`.
+pub data Foot { dash: Str, edge: Text, conclusion: Text }
+
+// Where the parts of a step go. `shifts` says how far each premise moves.
+data Plan { shifts: List<Int>, bar_start: Int, bar_width: Int, conclusion_start: Int }
+
+pub fn leaf(text: Str) -> Drawing {
+  end = width_of(text)
+
+  // The line above stays empty, or a neighbor's bar there would take this for its conclusion.
+  clearance = Line { cells: [], start: 0, end }
+  Drawing { lines: Deque.of([line_at(0, text), clearance]), start: 0, end }
+}
+
+pub fn step(take premises: List<Drawing>, foot: Foot) -> Drawing {
+  placed = plan(premises, foot)
+  var drawing: Drawing? = none
+  for index, premise in take premises {
+    if edit drawing is some(first) {
+      first.add_beside(premise, placed.shifts[index])
+    } else {
+      drawing = premise
+    }
+  }
+
+  var whole = drawing else Drawing { lines: Deque(), start: 0, end: 0 }
+  whole.add_below(line_at(placed.bar_start, "{foot.dash.repeat(placed.bar_width)} {foot.edge}"))
+  whole.add_below(line_at(placed.conclusion_start, foot.conclusion))
+  whole
+}
+
+pub fn Drawing.text(self) -> Text {
+  var out = ""
+  for index in reverse 0..@lines.size {
+    var column = @start
+    for cell in @lines[index].cells {
+      out.add(" ".repeat(cell.column - column))
+      out.add(cell.text)
+      column = cell.column + width_of(cell.text)
+    }
+
+    if not out.is_empty() { out.add("\n") }
+  }
+
+  out
+}
+
+// The bar is just wide enough for both the premises and the conclusion, and is centered on each.
+fn plan(premises: [Drawing], foot: Foot) -> Plan {
+  var shifts = List<Int>()
+  for index, premise in premises {
+    shifts.push(List.filled_by(index, i => shifts[i] + distance(premises[i], premise)).max() else 0)
+  }
+
+  var start = 0, end = 0
+  if premises.last() is some(last) {
+    start = premises[0].lines[0].start
+    end = last.lines[0].end + shifts[premises.size - 1]
+  }
+
+  conclusion_width = width_of(foot.conclusion)
+  bar_width = max(max(end - start, conclusion_width), page.min_bar_width)
+  bar_start = start - (bar_width - (end - start)) / 2
+  Plan {
+    shifts,
+    bar_start,
+    bar_width,
+    conclusion_start: bar_start + (bar_width - conclusion_width) / 2,
+  }
+}
+
+// Returns how far `right` has to move to be clear of `left` on every line that they both have.
+fn distance(left: Drawing, right: Drawing) -> Int {
+  var needed = Int.min_value()
+  for index in 0..min(left.lines.size, right.lines.size) {
+    needed = max(needed, left.lines[index].end + gap - right.lines[index].start)
+  }
+
+  needed
+}
+
+fn line_at(column: Int, text: Str) -> Line {
+  Line { cells: [Cell { column, text }], start: column, end: column + width_of(text) }
+}
+
+fn Drawing.add_below(edit self, take line: Line) {
+  @start = min(@start, line.start)
+  @end = max(@end, line.end)
+  @lines.push_front(line)
+}
+
+fn Drawing.add_beside(edit self, other: Drawing, shift: Int) {
+  @start = min(@start, other.start + shift)
+  @end = max(@end, other.end + shift)
+  for index, line in other.lines {
+    if index == @lines.size {
+      @lines.push_back(Line { cells: [], start: line.start + shift, end: line.end + shift })
+    }
+
+    edit joined = @lines[index]
+    joined.end = line.end + shift
+    for cell in line.cells {
+      joined.cells.push(Cell { ..cell, column: cell.column + shift })
+    }
+  }
+}
