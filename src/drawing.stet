@@ -16,11 +16,12 @@ data Line { cells: List<Cell>, start: Int, end: Int }
 // The first line is the one at the bottom.
 pub type Drawing { lines: Deque<Line>, start: Int, end: Int }
 
-// What a step adds under its premises. The bar is made by repeating `dash`.
-pub data Foot { dash: Str, edge: Text, conclusion: Text }
+// What a step adds under its premises. The bar is made by repeating `dash`, and the drawing's width
+// includes `room_after` columns after the conclusion.
+pub data Foot { dash: Str, edge: Text, conclusion: Text, room_after: Int }
 
 // Where the parts of a step go. `shifts` says how far each premise moves.
-data Plan { shifts: List<Int>, bar_start: Int, bar_width: Int, conclusion_start: Int }
+data Plan { shifts: List<Int>, bar: Line, conclusion: Line, start: Int, end: Int }
 
 pub fn leaf(text: Str) -> Drawing {
   end = width_of(text)
@@ -32,20 +33,31 @@ pub fn leaf(text: Str) -> Drawing {
 
 pub fn step(take premises: List<Drawing>, foot: Foot) -> Drawing {
   placed = plan(premises, foot)
-  var drawing: Drawing? = none
+  var whole = Drawing { lines: Deque(), start: placed.start, end: placed.end }
   for index, premise in take premises {
-    if edit drawing is some(first) {
-      first.add_beside(premise, placed.shifts[index])
+    // The first premise never moves, so a tall proof isn't copied again at each step.
+    if index == 0 {
+      whole.lines = take premise.lines
     } else {
-      drawing = premise
+      whole.add_beside(premise, placed.shifts[index])
     }
   }
 
-  var whole = drawing else Drawing { lines: Deque(), start: 0, end: 0 }
-  whole.add_below(line_at(placed.bar_start, "{foot.dash.repeat(placed.bar_width)} {foot.edge}"))
-  whole.add_below(line_at(placed.conclusion_start, foot.conclusion))
+  whole.lines.push_front(placed.bar)
+  whole.lines.push_front(placed.conclusion)
   whole
 }
+
+// Returns the width that `step` would give, without the work of moving the premises.
+pub fn step_width(premises: [Drawing], foot: Foot) -> Int {
+  placed = plan(premises, foot)
+  placed.end - placed.start
+}
+
+pub fn Drawing.width(self) -> Int { @end - @start }
+
+// Writes in the room that the step's Foot left.
+pub fn Drawing.add_to_conclusion(edit self, text: Str) { @lines[0].cells[0].text.add(text) }
 
 pub fn Drawing.text(self) -> Text {
   var out = ""
@@ -79,12 +91,16 @@ fn plan(premises: [Drawing], foot: Foot) -> Plan {
   conclusion_width = width_of(foot.conclusion)
   bar_width = max(max(end - start, conclusion_width), page.min_bar_width)
   bar_start = start - (bar_width - (end - start)) / 2
-  Plan {
-    shifts,
-    bar_start,
-    bar_width,
-    conclusion_start: bar_start + (bar_width - conclusion_width) / 2,
+  bar = line_at(bar_start, "{foot.dash.repeat(bar_width)} {foot.edge}")
+  conclusion = line_at(bar_start + (bar_width - conclusion_width) / 2, foot.conclusion)
+
+  var left = bar.start, right = max(bar.end, conclusion.end + foot.room_after)
+  for index, premise in premises {
+    left = min(left, premise.start + shifts[index])
+    right = max(right, premise.end + shifts[index])
   }
+
+  Plan { shifts, bar, conclusion, start: left, end: right }
 }
 
 // Returns how far `right` has to move to be clear of `left` on every line that they both have.
@@ -101,15 +117,7 @@ fn line_at(column: Int, text: Str) -> Line {
   Line { cells: [Cell { column, text }], start: column, end: column + width_of(text) }
 }
 
-fn Drawing.add_below(edit self, take line: Line) {
-  @start = min(@start, line.start)
-  @end = max(@end, line.end)
-  @lines.push_front(line)
-}
-
 fn Drawing.add_beside(edit self, other: Drawing, shift: Int) {
-  @start = min(@start, other.start + shift)
-  @end = max(@end, other.end + shift)
   for index, line in other.lines {
     if index == @lines.size {
       @lines.push_back(Line { cells: [], start: line.start + shift, end: line.end + shift })

@@ -1,4 +1,4 @@
-// prooftree RULES [PROOFS]
+// prooftree [--width N] RULES [PROOFS]
 //
 // Exits with 0 if every step is right, 1 if one is faulty, 2 if a file can't be read or understood,
 // and 3 if output was lost.
@@ -13,9 +13,12 @@ import ./rules { Rule }
 data Options {
   rules: cli.File,          // the rules, each drawn as one step
   proofs: cli.FileOrDash?,  // the proofs (default: standard input)
+  width: Width = 80,        // draw branches separately to stay within this many columns
 }
 
-Options is cli.Cli { rules as "RULES", proofs as "PROOFS" }
+type Width = Int where it >= 1, "has to be at least 1"
+
+Options is cli.Cli { rules as "RULES", proofs as "PROOFS", width as "-w --width" }
 
 type Unusable { message: Text }
 
@@ -42,7 +45,11 @@ fn run(options: Options) -> Report {
   loaded = load_rules(options.rules)
   file = options.proofs?.file()
   name: Str = file?.text() else "standard input"
-  checked = report.check_all(read_source(file?.path(), name), loaded) catch Problem(problem) {
+  checked = report.check_all(
+    read_source(file?.path(), name),
+    loaded,
+    options.width,
+  ) catch Problem(problem) {
     fail located(name, problem)
   }
 

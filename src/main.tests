@@ -60,3 +60,24 @@ test "a file that can't be used exits with 2, and is named" with scenarios {
     expect run_command("").exit_code == 2
   })
 }
+
+test "the output can be checked again, and each proof has tags of its own" with scenarios {
+  with_tool(() => {
+    wide = """
+      P & Q & R     P | Q | R
+      --------- &E  --------- &E
+          R             P
+          --------------- &I
+               R & P
+      """
+    first = run_command("rules --width 20", input: "{wide}\n\n{wide}")
+    expect first.exit_code == 1 and first.stdout.contains("@2") and first.stdout.contains("&E (!1)")
+    second = run_command("rules -w 20", input: first.stdout)
+    expect second.exit_code == 1 and drawings(second.stdout) == drawings(first.stdout)
+    expect run_command("rules right --width 0").exit_code == 2
+  })
+}
+
+fn drawings(output: Str) -> Text {
+  output.lines().filter(line => not line.starts_with("#")).join("\n")
+}

@@ -3,9 +3,10 @@ import ./helpers { outline }
 import ./notation { parse }
 import ./proofs { Assumption, read_proofs }
 
-fn redrawn(lines: [Str]) -> List<Text> {
+fn redrawn(lines: [Str], width: Int = 80) -> List<Text> {
   [tree] = read_proofs(lines.join("\n")) else panic("it's one proof")
-  redraw(tree, Map(), :ascii).lines().map(line => copy line)
+  var pen = Pen(:ascii, width)
+  pen.redraw(tree, Map()).lines().map(line => copy line)
 }
 
 test "spare spaces, parentheses and dashes are taken out" {
@@ -46,6 +47,34 @@ test "a wide branch hangs over a short one, but its bars keep clear of the assum
     ]
 }
 
+test "the widest branch is drawn separately, if the proof doesn't fit" {
+  lines: List<Str> = [
+    " P        Q & Q & Q",
+    "--- a     --------- b",
+    " P            Q",
+    " -------------- c",
+    "       R",
+  ]
+  expect redrawn(lines, 19)
+    == [" P      Q & Q & Q", "--- a   --------- b", " P          Q", " ------------ c", "      R"]
+  expect redrawn(lines, 18) == [
+    "Q & Q & Q",
+    "--------- b",
+    "    Q @1",
+    "",
+    " P",
+    "--- a",
+    " P      Q @1",
+    " ----------- c",
+    "      R",
+  ]
+}
+
+test "a branch stays where it is if moving it wouldn't help" {
+  lines: List<Str> = ["P & Q & R", "--------- a", "P & Q & R", "--------- b", "P & Q & R"]
+  expect redrawn(lines, 1).join("\n") == lines.join("\n")
+}
+
 const formulas = ["P", "~Q", "_|_", "P & Q", "雨 -> φ₁", "(P | Q) & (P | R) -> P | (Q & R)"]
 const names = ["x", "->I", "∧E", "a long name", ">", "-"]
 
@@ -76,12 +105,17 @@ fn any_step(edit rng: random.Rng, depth: Int, edit steps: Int) -> Step {
   }
 }
 
-test "a redrawn proof reads back as the same proof" (seed: u64, style: Style) {
+test "a redrawn proof reads back as the same proof" (seed: u64, style: Style, width: u8) {
   var rng = random.new(seed), steps = 0, marks = Map<Span, Int>()
   tree: Proof = :step(any_step(edit rng, 5, edit steps))
   for line in 1..=steps by 3 { marks[Span { line, start: 0, end: 0 }] = line }
-  text = redraw(tree, marks, style)
+  var pen = Pen(style, each(Int(width) + 1, 1_000_000))
+  text = pen.redraw(tree, marks)
   expect read_proofs(text).map(read => outline(read)) == [outline(tree)]
   expect text.count("(!") == marks.size
-  expect text.lines().all(line => not line.is_blank() and not line.ends_with(" "))
+  expect text.lines().all(line => not line.ends_with(" "))
+  expect text.lines().count(line => line.is_blank()) == pen.tags_used
+
+  // No step that `any_step` makes needs more than this by itself.
+  expect text.lines().all(line => width_of(line) <= max(pen.width, 150))
 }

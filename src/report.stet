@@ -4,30 +4,30 @@ import ./formula { Formula, Style }
 import ./page { Span }
 import ./proofs { Assumption, Proof }
 import ./notation
-import ./redraw { redraw }
+import ./redraw { Marks, Pen }
 import ./rules { Rule }
 import ./steps { Part, Reason }
 
 pub data Report { text: Text, has_faults: Bool }
 
 // All but the drawings are comments, so the report is itself a file of the same proofs.
-pub fn check_all(source: Str, rules: [Rule]) -> Report {
+pub fn check_all(source: Str, rules: [Rule], width: Int) -> Report {
   style = notation.style_of(source)
-  var sections = List<Text>(), has_faults = false
+  var sections = List<Text>(), has_faults = false, pen = Pen(style, width)
   for index, tree in proofs.read_proofs(source) {
     :step(last) = tree else panic("every proof ends with a bar")
     verdict = check.check(tree, rules)
     if not verdict.faults.is_empty() { has_faults = true }
     sections.push("# Proof {index + 1}, which ends on line {last.span.line + 1}\n")
-    sections.push(redraw(tree, marks_of(verdict), style))
+    sections.push(pen.redraw(tree, marks_of(verdict)))
     sections.push(describe(tree, verdict, style).map(line => "# {line}\n").join(""))
   }
 
   Report { text: sections.join("\n"), has_faults }
 }
 
-fn marks_of(verdict: Verdict) -> Map<Span, Int> {
-  var marks = Map<Span, Int>()
+fn marks_of(verdict: Verdict) -> Marks {
+  var marks = Marks()
   for index, fault in verdict.faults { marks[fault.span] = index + 1 }
   marks
 }

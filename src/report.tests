@@ -48,7 +48,7 @@ test "each kind of fault has its reason" {
 test "each faulty step has the mark that its explanation has" {
   source =
     ["P       Q", "---a    ---b", "P       Q", "--------- &I", "P & Q", "---c", "R"].join("\n")
-  expect check_all(source, read_rules(classical)).text.lines() == [
+  expect check_all(source, read_rules(classical), 80).text.lines() == [
     "# Proof 1, which ends on line 7",
     "",
     " P            Q",
