@@ -83,7 +83,7 @@ fn summary(rule: Rule, style: Style) -> Text {
 fn why_not(rule: Rule, reason: Reason, style: Style) -> Text {
   match reason {
     :premise_count(count) => "the step has {count.with_noun("premise", "premises")}"
-    :unmet(part, _, :clash(placeholder, earlier, now)) => "{placeholder} can't be both {earlier.show(style)} and, in {name_of(part, style)}, {now.show(style)}"
+    :unmet(part, _, :clash(placeholder, earlier, now)) => "{placeholder} is already {earlier.show(style)}, and {name_of(part, style)} would make it {now.show(style)}"
     :unmet(:closed(closing), _, :shape) if rule.premises[closing.premise].closable.is_empty() => "it can't close {located(closing.assumption, style)}, or anything else above premise {closing.premise + 1}"
     :unmet(part, demand, :shape) => {
       forms = demand.patterns.map(pattern => pattern.show(style)).join(" or ")

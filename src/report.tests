@@ -21,8 +21,8 @@ test "what's proved has each open formula once" {
 test "a faulty step is set against each rule that has its name" {
   expect described("P & Q", "&E", "R") == [
     "(!1) The step at 2:1 is faulty.",
-    "  &E goes from A & B to A, but A can't be both P and, in the conclusion, R.",
-    "  &E goes from A & B to B, but B can't be both Q and, in the conclusion, R.",
+    "  &E goes from A & B to A, but A is already P, and the conclusion would make it R.",
+    "  &E goes from A & B to B, but B is already Q, and the conclusion would make it R.",
     "Open assumptions:",
     "  P & Q at 1:1",
     "Not proved: 1 faulty step.",
@@ -38,7 +38,7 @@ test "each kind of fault has its reason" {
   expect described("[_|_]^1", "RAA^1", "P")[1]
     == "  RAA goes from _|_ to A, but [_|_]^1 at 1:1 doesn't have the form ~A."
   expect described("[P]^1", "->I^1", "Q -> P")[1]
-    == "  ->I goes from B to A -> B, but A can't be both Q and, in [P]^1 at 1:1, P."
+    == "  ->I goes from B to A -> B, but A is already Q, and [P]^1 at 1:1 would make it P."
   expect described("P  [Q]^1", "&I^1", "P & Q")[1]
     == "  &I goes from A, B to A & B, but it can't close [Q]^1 at 1:4, or anything else above premise 2."
   expect described("P", "->I^7", "Q -> P")[1]
