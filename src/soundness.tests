@@ -1,0 +1,144 @@
+// The proofs start from trees and rules that have been read. These tests start from text, and end
+// with what's printed.
+import arrays
+import random
+import ./notation { parse }
+import ./page { Problem }
+import ./report
+import ./rules { read_rules }
+
+const classical: Str = embed "../examples/classical.rules"
+const sample: Str = embed "../examples/distribute.proof"
+
+fn value(formula: Formula, truths: [Str]) -> Bool {
+  match formula {
+    :letter(name) => truths.has(name)
+    :falsum => false
+    :negation(inner) => not value(inner.value, truths)
+    :binary(:conjunction, a, b) => value(a.value, truths) and value(b.value, truths)
+    :binary(:disjunction, a, b) => value(a.value, truths) or value(b.value, truths)
+    :binary(:implication, a, b) => not value(a.value, truths) or value(b.value, truths)
+  }
+}
+
+test "the sample rules are sound" {
+  truths: List<Str> = [each("A", ""), each("B", ""), each("C", "")]
+  for rule in read_rules(classical) {
+    expect value(rule.conclusion, truths)
+      or rule.premises.any(
+        premise => not value(premise.pattern, truths)
+          and premise.closable.all(pattern => value(pattern, truths))
+      )
+  }
+}
+
+const formulas = ["P", "Q", "~P", "_|_", "P & Q", "P | Q", "P -> Q", "Q -> P", "~~P"]
+
+// What can be at the edge of a bar that has one, two or three premises.
+const edges: List<List<Text>> = [
+  ["&E", "|I", "->I", "->I^1", "->I^2", "~I^1", "EFQ", "RAA^2"],
+  ["&I", "&I^1", "->E", "~E"],
+  ["|E", "|E^1", "|E^1,2"],
+]
+
+// A proof as it's typed. Its last line is left open, so that it can get a tag.
+data Typed { text: Text, conclusion: Text }
+
+// Tries a step at random under assumptions and proofs that were accepted earlier.
+fn any_attempt(edit rng: random.Rng, accepted: [Typed], edit tags: Int) -> Typed {
+  var branches = "", premises = "", last = ""
+  extra_premises = [0, 0, 0, 1, 2][rng.below(5)]
+  for _ in 0..=extra_premises {
+    if rng.below(2) == 0 and rng.choice(accepted) is some(earlier) {
+      // A prefix keeps tags apart when one proof is used twice, and the bars grow to cover them.
+      tags += 1
+      prefix = "{tags}x"
+      renamed =
+        earlier.text.replace("@", "@{prefix}").replace("\n-", "\n-{"---".repeat(prefix.size)}")
+      branches.add("{renamed} @{tags}\n\n")
+      premises.add("{earlier.conclusion} @{tags}  ")
+      last = earlier.conclusion
+    } else {
+      formula = formulas[rng.below(formulas.size)]
+      label = rng.below(3)
+      premises.add(if label == 0 { "{formula}  " } else { "[{formula}]^{label}  " })
+      last = formula
+    }
+  }
+
+  other = formulas[rng.below(formulas.size)]
+  conclusion: Text = match rng.below(4) {
+    0 => "({other}) -> ({last})"
+    1 => last
+    else => other
+  }
+
+  choices = edges[extra_premises]
+  bar = "{"-".repeat(premises.size)} {choices[rng.below(choices.size)]}"
+  Typed { text: "{branches}{premises}\n{bar}\n{conclusion}", conclusion }
+}
+
+test "whatever is printed as proved agrees with the truth tables" {
+  rules = read_rules(classical)
+  var rng = random.new(1), accepted = List<Typed>(), tags = 0, closing = 0
+  for _ in 0..40_000 {
+    attempt = any_attempt(edit rng, accepted, edit tags)
+    checked = report.check_all(attempt.text, rules, 80)
+    (_, proved) = checked.text.cut_text("# Proved:")
+    expect checked.has_faults == (proved is none)
+    (given, some(conclusion)) =
+      (proved else continue).trim().cut_text("|- ") else panic("it's a sequent")
+    expect parse(conclusion) == parse(attempt.conclusion)
+    assumptions = given.split(',').filter(part => not part.is_blank()).map(part => parse(part))
+    rows: List<List<Str>> = [[], ["P"], ["Q"], ["P", "Q"]]
+    for truths in rows {
+      expect value(parse(conclusion), truths)
+        or not assumptions.all(formula => value(formula, truths))
+    }
+
+    if attempt.text.lines().last_items(2)[0].contains("^") { closing += 1 }
+    accepted.push(attempt)
+  }
+
+  expect accepted.size > 200 and closing > 10
+}
+
+const damage = [
+  "",
+  " ",
+  "  ",
+  "\n",
+  "-",
+  "---",
+  "─",
+  ">",
+  "[",
+  "]",
+  "^",
+  "@",
+  ",",
+  ":",
+  "#",
+  "(",
+  "¬",
+  "雨",
+  "\u{301}",
+  "(!1)",
+]
+
+test "a damaged file is checked or refused, and what's checked can be read again" (
+  edits: List<(u16, u8, Bool)>,
+) {
+  var texts = [classical.char_list(), sample.char_list()]
+  for (position, piece, in_rules) in edits.first_items(4) {
+    edit chars = texts[if in_rules { 0 } else { 1 }]
+    at = Int(position) * 7919 % chars.size
+    _ = chars.remove(at)
+    for c in damage[Int(piece) % damage.size].chars { chars.insert(at, c) }
+  }
+
+  [rules_text, proof_text] = arrays.map(texts, chars => chars.map(c => "{c}").join(""))
+  rules = read_rules(rules_text) catch Problem(_) { return }
+  first = report.check_all(proof_text, rules, 40) catch Problem(_) { return }
+  expect report.check_all(first.text, rules, 40).has_faults == first.has_faults
+}
