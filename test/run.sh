@@ -1,0 +1,58 @@
+#!/bin/sh
+# Runs the built program, $PROGRAM, on the examples and on proofs far larger than anyone would type.
+set -eu
+
+examples=$(dirname "$0")/../examples
+
+# Checks a file against the sample rules, saves the output in `out`, and checks the exit code.
+check() {
+  expected_code=$1
+  shift
+  code=0
+  "$PROGRAM" "$examples/classical.rules" "$@" > out 2> err || code=$?
+  if [ "$code" != "$expected_code" ]; then
+    echo "$*: expected exit code $expected_code, but got $code: $(cat err)"
+    exit 1
+  fi
+}
+
+expect_last_line() {
+  [ "$(tail -n 1 out)" = "$1" ] || { echo "expected '$1', but got: $(tail -n 1 out)"; exit 1; }
+}
+
+check 0 "$examples/distribute.proof"
+expect_last_line '# Proved: P & (Q | R) |- (P & Q) | (P & R)'
+
+check 1 < "$examples/mistakes.proof"
+expect_last_line '# Not proved: 2 faulty steps.'
+
+check 2 missing
+grep -q 'missing: no such file or folder' err
+
+# One branch of 10,000 steps, each typed on its own, whose top assumption is closed at the bottom.
+awk 'BEGIN {
+  print "P -> P  [P]^1\n------------- ->E\nP @1\n"
+  for (i = 1; i < 9999; i++) printf "P -> P  P @%d\n---------- ->E\nP @%d\n\n", i, i + 1
+  print "P @9999\n------ ->I^1\nP -> P"
+}' > deep
+check 0 deep
+expect_last_line '# Proved: P -> P |- P -> P'
+[ "$(awk 'length > 80' out)" = "" ]
+
+# Its redrawing is the same proof, so it's drawn the same way again.
+cp out redrawn
+check 0 redrawn
+grep -v '^#' redrawn > first
+grep -v '^#' out > second
+cmp first second
+
+# 2,000 proofs side by side.
+awk 'BEGIN {
+  split("P & Q     ,----- &E  ,  Q       ", rows, ",")
+  for (row = 1; row <= 3; row++) {
+    for (i = 0; i < 2000; i++) printf "%s", rows[row]
+    print ""
+  }
+}' > wide
+check 0 wide
+[ "$(grep -c '^# Proved: P & Q |- Q$' out)" = 2000 ]
