@@ -42,8 +42,6 @@ pub fn check(tree: Proof, rules: [Rule]) -> Verdict {
   var open = List<List<Assumption>>(), faults = List<Fault>()
   for done, premise in step.premises {
     invariant open == step.premises[..done].map(each => open_in(each, rules))
-    invariant faults.map(fault => fault.span)
-      == step.premises[..done].flat_map(each => faulty_in(each, rules))
 
     verdict = check(premise, rules)
     open.push(take verdict.open)

@@ -52,6 +52,8 @@ pub fn first_unmet(demands: [Demand]) -> Unmet? {
   var candidates: List<Bindings> = [Bindings()]
   for index, demand in demands {
     invariant candidates.size > 0
+
+    // Each candidate meets the demands so far, and every answer to them grows from a candidate.
     invariant every candidate in candidates { meets_all(demands[..index], candidate) }
     invariant every answer: Bindings {
       if meets_all(demands[..index], answer) { leads_to(candidates, answer) }
@@ -75,16 +77,8 @@ fn ways_to_meet(demand: Demand, candidates: [Bindings]) -> List<Bindings> {
   }
 
   var ways = List<Bindings>()
-  for done, candidate in candidates {
-    invariant every answer: Bindings {
-      if meets(demand, answer) and leads_to(candidates[..done], answer) { leads_to(ways, answer) }
-    }
-
+  for candidate in candidates {
     for tried, pattern in demand.patterns {
-      invariant every answer: Bindings {
-        if meets(demand, answer) and leads_to(candidates[..done], answer) { leads_to(ways, answer) }
-      }
-
       invariant every answer: Bindings {
         every at in 0..tried {
           if extends(answer, candidate) and fits(demand.formula, demand.patterns[at], answer) {

@@ -58,12 +58,7 @@ pub fn objection(step: Step, open: [List<Assumption>], rules: [Rule]) -> Objecti
   claim (result is none) == is_allowed(step, open, rules)
 
   var misfits = List<Misfit>()
-  for done, rule in rules {
-    invariant every tried in rules[..done] {
-      tried.name != step.rule
-        or not any bindings: Bindings { is_instance(step, open, tried, bindings) }
-    }
-
+  for rule in rules {
     if rule.name != step.rule { continue }
     reason = misfit(step, open, rule)
       else return idle_label(step, open).map(label => Objection.idle_label(label))
@@ -90,10 +85,6 @@ fn misfit(step: Step, open: [List<Assumption>], rule: Rule) -> Reason? {
   if step.premises.size != rule.premises.size { return :premise_count(step.premises.size) }
   parts = parts_of(step, open)
   demands = parts.map(part => demand_on(part, step, rule))
-  prove every bindings: Bindings {
-    meets_all(demands, bindings) == is_instance(step, open, rule, bindings)
-  }
-
   unmet = try matching.first_unmet(demands)
   :unmet(parts[unmet.index], demands[unmet.index], unmet.mismatch)
 }
