@@ -23,3 +23,19 @@ The spec is a brief, so these were decided here. README.md gives the notation.
 4. A step is marked as faulty exactly when none of my rules of that name allows it.
 5. If my rules are sound, I'm never told that I've proved something that doesn't follow.
 6. The redrawn proof is the proof that I typed.
+
+## Other rules that a user would notice
+- A faulty step closes nothing. The steps below it are still checked, as if its conclusion were right.
+- A label can be used again. An assumption is closed by the nearest correct step below it that has its
+  label, and a step is faulty if the rule can't close every open assumption above it with that label.
+- Formulas match by their structure, so `~P` doesn't match `A -> _|_`, and nor is `P & Q` the same as
+  `Q & P`. Rules' names match letter for letter, so `&I` isn't `∧I`.
+- "And" and "or" group to the left.
+- Trees that stand side by side have to end on the same line, and a formula with no bar at all is
+  refused. Otherwise a premise that had missed its bar could pass for another proof.
+- A line with only a comment counts as blank.
+- Tags are shared by all the proofs in a file. Each names one branch, which is used once.
+- A file that can't be understood gets one message, for the first problem found, and no report. So does
+  a file with no rules or no proofs.
+- The output uses `¬ ∧ ∨ → ⊥ ─ ⊢` if the proofs have any of `¬ ∧ ∨ → ⊃ ⊥ ─` outside comments, and ASCII
+  otherwise. The redrawing drops comments, and numbers its own tags.

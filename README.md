@@ -1,3 +1,102 @@
 # prooftree
 
-Checks natural deduction proofs that are typed as trees, against rules that you supply.
+Checks natural deduction proofs that are typed as trees, against rules that you supply. It marks the
+faulty steps, lists the assumptions that are still open, and redraws each proof compactly.
+
+Build it with `stet build`, which writes `tmp/main`, and copy that to your PATH as `prooftree`.
+
+    prooftree [--width N] RULES [PROOFS]
+
+With no PROOFS, it reads standard input. It exits with 0 if every step is right, 1 if one is faulty,
+2 if a file can't be read or understood, and 3 if output was lost.
+
+    $ prooftree examples/classical.rules examples/mistakes.proof
+    # Proof 1, which ends on line 7
+
+      Q
+    ------ ->I^1 (!1)
+    P -> Q              [Q]^1
+    ------------------------- ->E (!2)
+                P
+
+    # (!1) The step at 4:5 is faulty.
+    #   No open assumption above it has the label 1, and it can't close any on another branch.
+    #   If it's meant to close nothing, leave the label off.
+    # (!2) The step at 6:5 is faulty.
+    #   ->E goes from A -> B, A to B, but A is already P, and premise 2 would make it Q.
+    #   ->E goes from A, A -> B to B, but premise 2 doesn't have the form A -> B.
+    # Open assumptions:
+    #   Q at 3:9
+    #   [Q]^1 at 5:28, which no step below it closes
+    # Not proved: 2 faulty steps.
+
+Places are given as line:column in your file. The output is itself a file of proofs, so you can save
+it, mend it and check it again. The redrawing joins your branches, and splits them again to stay
+within `--width` (80 by default). A single step that's wider than that is drawn whole.
+
+## Typing a proof
+
+    [P & Q]^1       [P & Q]^1
+    --------- &E    --------- &E
+        Q               P
+        ----------------- &I
+              Q & P
+          -------------- ->I^1
+          P & Q -> Q & P
+
+- **A bar** is three or more of `-` or `─`, with the rule's name at its left or right edge, at most one
+  space away. Its premises are on the line above and its conclusion on the line below, and each has to
+  share at least one column with it.
+- **Two or more spaces** separate things on a line. Tabs are refused. `#` starts a comment.
+- **A blank line** ends a tree. A file can hold several proofs.
+- **Any formula with no bar over it is an assumption.** To close one, give it a label, as in `[P]^1`,
+  and put the label on a step below it, as in `->I^1` or `|E^1,2`. A step that closes nothing has no
+  label.
+- **To continue a branch elsewhere,** write a premise such as `P & Q @left`, and end another tree in
+  the file with `P & Q @left`. See [examples/distribute.proof](examples/distribute.proof).
+
+| From tightest to loosest | Spellings |
+|-|-|
+| falsum | `_\|_` `⊥` `false` |
+| not | `~` `¬` `!` `not` |
+| and | `&` `∧` `/\` `and` |
+| or | `\|` `∨` `\/` `or` |
+| implies, which groups to the right | `->` `→` `=>` `⊃` `implies` |
+
+Any other word, such as `P`, `φ₁` or `rain`, is a letter. Labels and tags are ASCII letters and digits.
+
+## Typing rules
+
+A rule is drawn as one step, and every letter in it is a placeholder. Dots over a premise lead to the
+assumptions that may be closed above it, written `[A]` or `[A, B]`. A bar with no premises is an axiom.
+
+             [A]  [B]
+              :    :
+    A | B     C    C
+    ---------------- |E
+           C
+
+Premises have to come in the rule's order. Several rules can share a name, and a step may then follow
+any of them. No rules are built in, so start from [examples/classical.rules](examples/classical.rules).
+
+## What's proved, and what's tested
+
+Proved, for any proof and rules once they have been read:
+
+- A step is found faulty exactly when one of its labels closes nothing, or no rule of its name fits it
+  with each placeholder standing for one formula in its premises, its conclusion and the assumptions
+  that it closes.
+- The open assumptions are exactly those that no correct step below them on their own branch closes.
+- If the rules agree with the classical truth tables, a proof with no faults has a conclusion that's
+  true whenever its open assumptions are. The program doesn't check that your rules do agree.
+
+Proved, for each pair of neighboring lines inside a tree: they're accepted exactly when each premise is
+over one bar, and each bar has one conclusion of its own. Each bar then gets just the premises that
+are over it, in order.
+
+Only tested: finding the columns of things on a line, putting the lines together into trees, reading
+formulas, rules and labels, joining continued branches, the wording and marks of the report, and that
+a redrawn proof reads back as the same proof.
+
+Depth is limited only by the stack. A branch of 10,000 steps takes under a second. One of 100,000
+steps, or a formula nested a million deep, can stop the program with "the recursion is too deep".
