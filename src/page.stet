@@ -23,6 +23,9 @@ pub const gap = 2
 // Fewer dashes than this could be part of an arrow.
 pub const min_bar_width = 3
 
+// No formula starts like this, so it was meant for a bar.
+const near_misses = ["--", "- ", "─", "==", "__"]
+
 pub fn Span.problem(self, message: Str) -> Problem {
   Problem { line: @line, column: @start, message }
 }
@@ -79,7 +82,14 @@ fn refuse_unclear_columns(text: Str, line: Int) {
 
 fn read_bar(words: Str, span: Span) -> Bar? {
   if words == ":" or words == "⋮" { return Bar { span, stroke: :dots } }
-  (left, dashes, right) = try split_at_dashes(words)
+  (left, dashes, right) = split_at_dashes(words) else {
+    if near_misses.any(start => words.starts_with(start)) {
+      fail span.problem("a bar is three or more of - or ─")
+    }
+
+    return none
+  }
+
   if split_at_dashes(right) is not none {
     fail span.problem("two bars need two spaces between them")
   }
@@ -88,11 +98,13 @@ fn read_bar(words: Str, span: Span) -> Bar? {
     fail span.problem("a bar has words at one edge only, and two spaces around it otherwise")
   }
 
-  start = span.start + width_of(left)
-  Bar {
-    span: Span { ..span, start, end: start + width_of(dashes) },
-    stroke: :solid(without_marks("{left}{right}")),
+  edge = without_marks("{left}{right}")
+  if edge.is_empty() {
+    fail span.problem("this bar needs a rule's name, at most one space from its edge")
   }
+
+  start = span.start + width_of(left)
+  Bar { span: Span { ..span, start, end: start + width_of(dashes) }, stroke: :solid(edge) }
 }
 
 // Marks are ignored, so that a redrawn proof can be mended and checked again.

@@ -47,3 +47,15 @@ test "a line that could be read in two ways is refused" {
 
   expect found("  P --- &I") fails Problem { column: 3, .. }
 }
+
+test "a bar that's mistyped is reported as a bar" {
+  expect found(each("-- &E", "- &E", "──&E", "===== &E", "_____ &E")) fails Problem {
+    message: "a bar is three or more of - or ─",
+    ..,
+  }
+
+  expect found(each("-----", "-----  &E", "----- (!1)")) fails Problem {
+    message: "this bar needs a rule's name, at most one space from its edge",
+    ..,
+  }
+}

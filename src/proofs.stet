@@ -47,7 +47,7 @@ fn read_step(statement: Statement, stack: Stack) -> Step {
   )
   (name, after_name) = edge.cut('^')
   if name.is_empty() {
-    fail span.problem("this bar needs a rule's name, at most one space from its edge")
+    fail span.problem("this bar needs a rule's name before the ^")
   }
 
   var labels = List<Text>()

@@ -19,10 +19,6 @@ fn read_rule(drawn: Figure) -> Rule {
   span = stack.bar.span
   :solid(name) =
     stack.bar.stroke else fail span.problem("a rule ends with a bar, and not with dots")
-  if name.is_empty() {
-    fail span.problem("this bar needs a rule's name, at most one space from its edge")
-  }
-
   if name.contains("^") {
     fail span.problem("a rule's name can't have a ^, which starts a label in a proof")
   }
