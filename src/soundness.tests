@@ -1,6 +1,5 @@
 // The proofs start from trees and rules that have been read. These tests start from text, and end
 // with what's printed.
-import arrays
 import random
 import ./notation { parse }
 import ./page { Problem }
@@ -126,6 +125,8 @@ const damage = [
   "(!1)",
 ]
 
+fn text_of(chars: [Char]) -> Text { chars.map(c => "{c}").join("") }
+
 test "a damaged file is checked or refused, and what's checked can be read again" (
   edits: List<(u16, u8, Bool)>,
 ) {
@@ -137,7 +138,8 @@ test "a damaged file is checked or refused, and what's checked can be read again
     for c in damage[Int(piece) % damage.size].chars { chars.insert(at, c) }
   }
 
-  [rules_text, proof_text] = arrays.map(texts, chars => chars.map(c => "{c}").join(""))
+  rules_text = text_of(texts[0])
+  proof_text = text_of(texts[1])
   rules = read_rules(rules_text) catch Problem(_) { return }
   first = report.check_all(proof_text, rules, 40) catch Problem(_) { return }
   expect report.check_all(first.text, rules, 40).has_faults == first.has_faults
