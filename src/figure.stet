@@ -1,6 +1,8 @@
 // Recovers trees from where statements and bars stand on the page. Rules and proofs are both read
 // this way.
-import ./page { Bar, Problem, Row, Span, Statement }
+import ./page { Bar, Item, Problem, Row, Span, Statement, in_rows }
+
+part lemmas/figure
 
 // A statement, with all that's stacked on top of it.
 pub data Figure { statement: Statement, above: Frozen<Stack>? }
@@ -8,12 +10,68 @@ pub data Figure { statement: Statement, above: Frozen<Stack>? }
 // A bar, with the figures that stand on it from left to right.
 pub data Stack { bar: Bar, premises: List<Figure> }
 
+pub spec fn Figure.copies(self, item: Item) -> Int {
+  stack = @above else return @statement.copies(item)
+  @statement.copies(item)
+    + stack.bar.copies(item)
+    + stack.premises.sum(premise => premise.copies(item))
+}
+
+spec fn Stack.copies(self, item: Item) -> Int {
+  @bar.copies(item) + @premises.sum(premise => premise.copies(item))
+}
+
+pub spec fn in_figures(item: Item, figures: [Figure]) -> Int {
+  figures.sum(figure => figure.copies(item))
+}
+
+spec fn in_stacks(item: Item, stacks: [Stack]) -> Int { stacks.sum(stack => stack.copies(item)) }
+
+// `upper` is on the line just above `lower`, and they share a column.
+spec fn rests_on(upper: Span, lower: Span) -> Bool {
+  upper.line + 1 == lower.line and shares_a_column(upper, lower)
+}
+
+// All the way up, each bar rests on its conclusion and each premise on its bar.
+spec fn Figure.is_stacked(self) -> Bool {
+  stack = @above else return true
+  rests_on(stack.bar.span, @statement.span) and every premise in stack.premises {
+    rests_on(premise.statement.span, stack.bar.span) and premise.is_stacked()
+  }
+}
+
 // Returns the trees in the order of their last lines. Several can stand side by side, but only if
 // they end together above a blank line. Otherwise a premise that had missed its bar would pass for
 // the conclusion of another tree.
 pub fn read_figures(text: Str) -> List<Figure> {
+  // Each statement and bar is in the trees as many times as it's on the page.
+  claim if succeeds {
+    every item: Item {
+      in_figures(item, result) == in_rows(item, page.read_rows(text))
+    }
+  }
+
+  claim if succeeds {
+    every tree in result { tree.above is not none and tree.is_stacked() }
+  }
+
+  rows = page.read_rows(text) + [Row {}]
   var trees = List<Figure>(), figures = List<Figure>(), stacks = List<Stack>()
-  for row in page.read_rows(text) + [Row {}] {
+  for done, row in rows {
+    invariant if done > 0 and rows[done - 1].is_blank() { figures.is_empty() and stacks.is_empty() }
+    invariant every tree in trees { tree.above is not none and tree.is_stacked() }
+    invariant every figure in figures { figure.statement.span.line == done and figure.is_stacked() }
+    invariant every stack in stacks {
+      stack.bar.span.line == done and every premise in stack.premises {
+        rests_on(premise.statement.span, stack.bar.span) and premise.is_stacked()
+      }
+    }
+
+    invariant every item: Item {
+      in_figures(item, trees) + in_figures(item, figures) + in_stacks(item, stacks)
+        == in_rows(item, rows[..done])
+    }
+
     next_figures = conclude(stacks, row.statements)
     if row.is_blank() {
       if figures.first_where(figure => figure.above is none) is some(stray) {
@@ -50,6 +108,14 @@ fn stand_on(figures: [Figure], bars: [Bar]) -> List<Stack> {
         and stack.premises
           == figures.filter(figure => shares_a_column(figure.statement.span, bars[i].span))
     }
+  }
+
+  claim if succeeds {
+    every item: Item {
+      in_stacks(item, result) == in_figures(item, figures) + bars.sum(bar => bar.copies(item))
+    }
+  } by {
+    if succeeds { standing_keeps(figures, bars, result) }
   }
 
   for figure in figures {
@@ -92,6 +158,15 @@ fn conclude(stacks: [Stack], statements: [Statement]) -> List<Figure> {
         none => every stack in stacks { not shares_a_column(statements[i].span, stack.bar.span) }
       }
     }
+  }
+
+  claim if succeeds {
+    every item: Item {
+      in_figures(item, result)
+        == in_stacks(item, stacks) + statements.sum(statement => statement.copies(item))
+    }
+  } by {
+    if succeeds { concluding_keeps(stacks, statements, result) }
   }
 
   for stack in stacks {

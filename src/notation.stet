@@ -20,9 +20,16 @@ table Sign    | word: Str | symbols: [Str] {
 
 // Reads the formula between two byte offsets of a statement, and reports a mistake at its column.
 pub fn parse_within(statement: Statement, start: Size, end: Size) -> Formula {
+  claim if succeeds { meaning(statement.text[start..end]) == result }
+
   parse(statement.text[start..end]) catch bad {
     fail statement.problem_at(start + bad.offset, bad.message)
   }
+}
+
+// Claims name this in place of `parse`, which isn't proved to return.
+pub fn meaning(text: Str) -> Formula? {
+  parse(text) catch _ { return none }
 }
 
 pub fn parse(text: Str) -> Formula {

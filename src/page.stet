@@ -17,6 +17,28 @@ pub type Stroke = solid(edge: Text) | dots
 
 pub data Row { statements: List<Statement> = [], bars: List<Bar> = [] }
 
+// Anything that's typed on a page. Claims count these, to say that none is lost or repeated.
+pub type Item = statement(Statement) | bar(Bar)
+
+pub spec fn Statement.copies(self, item: Item) -> Int {
+  if item is :statement(statement) and statement == self { 1 } else { 0 }
+}
+
+pub spec fn Bar.copies(self, item: Item) -> Int {
+  if item is :bar(bar) and bar == self { 1 } else { 0 }
+}
+
+pub spec fn Row.copies(self, item: Item) -> Int {
+  @statements.sum(statement => statement.copies(item)) + @bars.sum(bar => bar.copies(item))
+}
+
+pub spec fn in_rows(item: Item, rows: [Row]) -> Int { rows.sum(row => row.copies(item)) }
+
+pub spec fn Row.is_on(self, line: Int) -> Bool {
+  (every statement in @statements { statement.span.line == line })
+    and every bar in @bars { bar.span.line == line }
+}
+
 // The least number of spaces between two things on a line.
 pub const gap = 2
 
@@ -42,12 +64,18 @@ pub fn width_of(text: Str) -> Int { unicode.display_width(text) }
 pub fn mark(number: Int) -> Text { "(!{number})" }
 
 pub fn read_rows(text: Str) -> List<Row> {
+  claim if succeeds {
+    every index, row in result { row.is_on(index + 1) }
+  }
+
   var rows = List<Row>()
   for index, line in text.lines() { rows.push(read_row(line.cut('#').0.trim_end(), index + 1)) }
   rows
 }
 
 fn read_row(text: Str, line: Int) -> Row {
+  claim if succeeds { result.is_on(line) }
+
   refuse_unclear_columns(text, line)
   var row = Row {}, column = 1
   for part in text.split_text(" ".repeat(gap)) {
