@@ -1,5 +1,5 @@
 // Checks each proof in a file, and puts the verdicts into words.
-import ./check { Fault, Verdict }
+import ./check { Fault, Verdict, faulty_in, open_in }
 import ./formula { Formula, Style }
 import ./page { Span }
 import ./proofs { Assumption, Proof }
@@ -10,30 +10,103 @@ import ./steps { Part, Reason }
 
 pub data Report { text: Text, has_faults: Bool }
 
+// The line says "Proved" only of a proof with no faulty step, and then gives its conclusion, and
+// the formulas of its open assumptions and no others.
+spec fn is_outcome(line: Str, tree: Proof, rules: [Rule], style: Style) -> Bool {
+  if faulty_in(tree, rules).size > 0 { return line.starts_with("Not proved: ") }
+  any given: List<Text> {
+    are_formulas_of(given, open_in(tree, rules), style)
+      and is_sequent(line, given, tree.formula(), style)
+  }
+}
+
+spec fn are_formulas_of(given: [Text], open: [Assumption], style: Style) -> Bool {
+  (every assumption in open { given.has(assumption.formula.show(style)) })
+    and every shown in given {
+      any assumption in open { assumption.formula.show(style) == shown }
+    }
+}
+
+spec fn is_sequent(line: Str, given: [Text], conclusion: Formula, style: Style) -> Bool {
+  if given.is_empty() {
+    return line == "Proved: {style.turnstile} {conclusion.show(style)}"
+  }
+
+  line == "Proved: {given.join(", ")} {style.turnstile} {conclusion.show(style)}"
+}
+
+spec fn ends_with_outcome(section: Str, tree: Proof, rules: [Rule], style: Style) -> Bool {
+  any line: Text {
+    is_outcome(line, tree, rules, style) and section.ends_with("\n# {line}\n")
+  }
+}
+
 // All but the drawings are comments, so the report is itself a file of the same proofs.
 pub fn check_all(source: Str, rules: [Rule], width: Int) -> Report {
+  claim if succeeds {
+    result.has_faults == any tree in proofs.read_proofs(source) { faulty_in(tree, rules).size > 0 }
+  }
+
+  // The report has a section for each proof, in order, which ends with that proof's own outcome.
+  claim if succeeds {
+    proofs.read_proofs(source) returns trees and any parts: List<Text> {
+      result.text == parts.join("\n") and parts.size == trees.size and every i, part in parts {
+        ends_with_outcome(part, trees[i], rules, notation.style_of(source))
+      }
+    }
+  }
+
+  trees = proofs.read_proofs(source)
   style = notation.style_of(source)
   var sections = List<Text>(), has_faults = false, pen = Pen(style, width)
-  for index, tree in proofs.read_proofs(source) {
-    :step(last) = tree else panic("every proof ends with a bar")
-    verdict = check.check(tree, rules)
-    if not verdict.faults.is_empty() { has_faults = true }
-    sections.push("# Proof {index + 1}, which ends on line {last.span.line + 1}\n")
-    sections.push(pen.redraw(tree, marks_of(verdict)))
-    sections.push(describe(tree, verdict, style).map(line => "# {line}\n").join(""))
+  for index, tree in trees {
+    invariant sections.size == index
+      and every i, part in sections { ends_with_outcome(part, trees[i], rules, style) }
+
+    section = check_one(tree, index + 1, rules, style, edit pen)
+    if section.has_faults { has_faults = true }
+    sections.push(take section.text)
   }
 
   Report { text: sections.join("\n"), has_faults }
 }
 
+fn check_one(tree: Proof, number: Int, rules: [Rule], style: Style, edit pen: Pen) -> Report {
+  proved require tree is :step(_)
+  claim result.has_faults == (faulty_in(tree, rules).size > 0)
+  claim ends_with_outcome(result.text, tree, rules, style)
+
+  // The pen is asked to mark the faulty steps, and no others.
+  claim before Pen.redraw(_, drawn, marks) {
+    drawn == tree and every span: Span { marks.has(span) == faulty_in(tree, rules).has(span) }
+  }
+
+  :step(last) = tree else panic("every proof ends with a bar")
+  verdict = check.check(tree, rules)
+  heading = "Proof {number}, which ends on line {last.span.line + 1}"
+  drawing = pen.redraw(tree, marks_of(verdict))
+  remarks = describe(verdict, style).join("\n# ")
+  Report {
+    text: "# {heading}\n\n{drawing}\n# {remarks}" + "\n# {outcome(tree, verdict, style)}\n",
+    has_faults: not verdict.faults.is_empty(),
+  }
+}
+
 fn marks_of(verdict: Verdict) -> Marks {
+  claim every fault in verdict.faults { result.has(fault.span) }
+
+  // A mark has the number that its fault is explained under.
+  claim every span, number in result {
+    1 <= number <= verdict.faults.size and verdict.faults[number - 1].span == span
+  }
+
   var marks = Marks()
   for index, fault in verdict.faults { marks[fault.span] = index + 1 }
   marks
 }
 
-// Explains each fault, lists the open assumptions, and says what was proved.
-fn describe(tree: Proof, verdict: Verdict, style: Style) -> List<Text> {
+// Explains each fault, and lists the open assumptions.
+fn describe(verdict: Verdict, style: Style) -> List<Text> {
   var lines = List<Text>()
   for index, fault in verdict.faults {
     lines.push("{page.mark(index + 1)} The step at {place(fault.span)} is faulty.")
@@ -46,19 +119,33 @@ fn describe(tree: Proof, verdict: Verdict, style: Style) -> List<Text> {
     lines.push("  {located(assumption, style)}{remark}")
   }
 
-  lines.push(
-    if verdict.faults.is_empty() {
-      "Proved: {sequent(verdict.open, tree.formula(), style)}"
-    } else {
-      "Not proved: {verdict.faults.size.with_noun("faulty step", "faulty steps")}."
-    }
-  )
   lines
 }
 
-fn sequent(open: [Assumption], conclusion: Formula, style: Style) -> Text {
-  given = Set.of(open.map(assumption => assumption.formula.show(style))).keys().join(", ")
-  "{given} {style.turnstile} {conclusion.show(style)}".trim_start()
+fn outcome(tree: Proof, verdict: Verdict, style: Style) -> Text {
+  claim if verdict.faults.is_empty() {
+    any given: List<Text> {
+      are_formulas_of(given, verdict.open, style)
+        and is_sequent(result, given, tree.formula(), style)
+    }
+  } else {
+    result.starts_with("Not proved: ")
+  }
+
+  if not verdict.faults.is_empty() {
+    return "Not proved: {verdict.faults.size.with_noun("faulty step", "faulty steps")}."
+  }
+
+  given = Set.of(verdict.open.map(assumption => assumption.formula.show(style))).keys()
+  prove are_formulas_of(given, verdict.open, style)
+  sequent(given, tree.formula(), style)
+}
+
+fn sequent(given: [Text], conclusion: Formula, style: Style) -> Text {
+  claim is_sequent(result, given, conclusion, style)
+
+  left: Text = if given.is_empty() { "" } else { "{given.join(", ")} " }
+  "Proved: {left}{style.turnstile} {conclusion.show(style)}"
 }
 
 fn explain(fault: Fault, style: Style) -> List<Text> {

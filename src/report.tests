@@ -5,7 +5,8 @@ const classical: Str = embed "../examples/classical.rules"
 fn described(premises: Str, edge: Str, conclusion: Str) -> List<Text> {
   [tree] = proofs.read_proofs("{premises}\n{"-".repeat(40)} {edge}\n{conclusion}")
     else panic("it's one step")
-  describe(tree, check.check(tree, read_rules(classical)), :ascii)
+  verdict = check.check(tree, read_rules(classical))
+  describe(verdict, :ascii) + [outcome(tree, verdict, :ascii)]
 }
 
 test "what's proved has each open formula once" {
