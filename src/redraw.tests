@@ -1,4 +1,6 @@
 import random
+import ./branches
+import ./figure { Figure }
 import ./helpers { outline }
 import ./notation { parse }
 import ./proofs { Assumption, read_proofs }
@@ -118,4 +120,33 @@ test "a redrawn proof reads back as the same proof" (seed: u64, style: Style, wi
 
   // No step that `any_step` makes needs more than this by itself.
   expect text.lines().all(line => width_of(line) <= max(pen.width, 150))
+}
+
+// The mark that each step should have, or "", from the bottom up.
+fn wanted_marks(tree: Proof, marks: Marks) -> List<Text> {
+  :step(step) = tree else return []
+  own: Text = if marks.get(step.span) is some(number) { "{number})" } else { "" }
+  [own] + step.premises.flat_map(premise => wanted_marks(premise, marks))
+}
+
+fn drawn_marks(drawn: Figure) -> List<Text> {
+  stack = drawn.above else return []
+  :solid(edge) = stack.bar.stroke else panic("a proof has no dots")
+  own: Text = edge.cut_text(" (?").1 else ""
+  [own] + stack.premises.flat_map(premise => drawn_marks(premise))
+}
+
+test "each mark is on its own step, wherever that's drawn" (seed: u64, style: Style, width: u8) {
+  var rng = random.new(seed), steps = 0, marks = Marks()
+  tree: Proof = :step(any_step(edit rng, 5, edit steps))
+  for line in 1..=steps {
+    if rng.below(2) == 0 { marks[Span { line, start: 0, end: 0 }] = line }
+  }
+
+  var pen = Pen(style, Int(width) + 1)
+
+  // The reader drops marks, so they're disguised as part of the name.
+  text = pen.redraw(tree, marks).replace("(!", "(?")
+  joined = branches.join(figure.read_figures(text))
+  expect joined.map(drawn => drawn_marks(drawn)) == [wanted_marks(tree, marks)]
 }
