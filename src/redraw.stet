@@ -41,32 +41,43 @@ fn Pen.draw(
     room_after: if is_trunk { 0 } else { tag_room },
   }
 
-  @cut_to_fit(step, edit premises, foot, tag_room)
+  @cut_to_fit(step, edit premises, foot)
   drawing.step(premises, foot)
 }
 
 // Moves the widest branches elsewhere, until the step fits or is as narrow as a bare step would be.
-fn Pen.cut_to_fit(edit self, step: Step, edit premises: List<Drawing>, foot: Foot, tag_room: Int) {
+fn Pen.cut_to_fit(edit self, step: Step, edit premises: List<Drawing>, foot: Foot) {
   if drawing.step_width(premises, foot) <= @width { return }
-  var branches = List<Size>(), bare = List<Drawing>()
+  branches = List
+    .filled_by(premises.size, index => index)
+    .filter(index => step.premises[index] is :step(_))
+    .sorted_by(index => -premises[index].width())
+
+  // The bare step has the tags that it would really get. With longer ones it could seem too wide
+  // when it isn't, and be left past the width.
+  var bare = List<Drawing>()
   for index, premise in step.premises {
-    if premise is :step(_) {
-      branches.push(index)
-      bare.push(drawing.leaf(premise.formula().show(@style) + " ".repeat(tag_room)))
-    } else {
-      bare.push(premises[index])
-    }
+    bare.push(match branches.find(index) {
+      some(earlier) => @stand_in(premise, @tags_used + earlier + 1)
+      none => premises[index]
+    })
   }
 
-  goal = max(@width, drawing.step_width(bare, foot))
-  for index in branches.sorted_by(index => -premises[index].width()) {
+  own_tag = tag(@tags_used + branches.size + 1)
+  bare_foot = Foot { ..foot, room_after: min(foot.room_after, width_of(own_tag)) }
+
+  goal = max(@width, drawing.step_width(bare, bare_foot))
+  for index in branches {
     if drawing.step_width(premises, foot) <= goal { return }
     @tags_used += 1
-    stand_in = drawing.leaf(step.premises[index].formula().show(@style) + tag(@tags_used))
-    var branch = replace(edit premises[index], stand_in)
+    var branch = replace(edit premises[index], @stand_in(step.premises[index], @tags_used))
     branch.add_to_conclusion(tag(@tags_used))
     @pieces.push(branch.text())
   }
+}
+
+fn Pen.stand_in(self, branch: Proof, number: Int) -> Drawing {
+  drawing.leaf(branch.formula().show(@style) + tag(number))
 }
 
 fn tag(number: Int) -> Text { " @{number}" }

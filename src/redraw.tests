@@ -77,6 +77,12 @@ test "a branch stays where it is if moving it wouldn't help" {
   expect redrawn(lines, 1).join("\n") == lines.join("\n")
 }
 
+test "a branch is moved if a short tag makes it fit, however many steps the proof has" {
+  var lines: List<Str> = [" P", "--- a", " P      Q", " -------- b", " R"]
+  for _ in 0..each(1, 8) { lines.append(["--- c", " R"]) }
+  expect redrawn(lines, 10).first_items(6) == [" P", "--- a", " P @1", "", "P @1   Q", "-------- b"]
+}
+
 const formulas = ["P", "~Q", "_|_", "P & Q", "雨 -> φ₁", "(P | Q) & (P | R) -> P | (Q & R)"]
 const names = ["x", "->I", "∧E", "a long name", ">", "-"]
 
@@ -149,4 +155,53 @@ test "each mark is on its own step, wherever that's drawn" (seed: u64, style: St
   text = pen.redraw(tree, marks).replace("(!", "(?")
   joined = branches.join(figure.read_figures(text))
   expect joined.map(drawn => drawn_marks(drawn)) == [wanted_marks(tree, marks)]
+}
+
+fn widest_line(text: Str) -> Int { text.lines().map(line => width_of(line)).max() else 0 }
+
+// The columns that a piece's last step would take with all of its branches drawn elsewhere. Those
+// that are still in place would get the tags after `last_tag`.
+fn width_alone(piece: Figure, last_tag: Int) -> Int {
+  stack = piece.above else panic("every piece ends with a bar")
+  :solid(edge) = stack.bar.stroke else panic("a proof has no dots")
+  var premises = List<Text>(), next_tag = last_tag + 1
+  for premise in stack.premises {
+    if premise.above is none {
+      premises.push(premise.statement.text)
+    } else {
+      premises.push("{premise.statement.text} @{next_tag}")
+      next_tag += 1
+    }
+  }
+
+  conclusion = width_of(piece.statement.text.cut_text(" @").0)
+  bar = max(max(width_of(premises.join("   ")), conclusion), 3)
+  max(bar + 1 + width_of(edge), (bar - conclusion) / 2 + width_of(piece.statement.text))
+}
+
+// The pieces that go past the width, and further than their last step has to.
+fn too_wide(tree: Proof, marks: Marks, style: Style, width: Int) -> List<Text> {
+  var pen = Pen(style, width)
+  text = pen.redraw(tree, marks).replace("(!", "(?")
+  text.split_text("\n\n")
+    .filter(
+      piece => widest_line(piece)
+        > max(width, width_alone(figure.read_figures(piece)[0], pen.tags_used))
+    )
+    .map(piece => copy piece)
+}
+
+test "only a step that's too wide by itself goes past the width" (seed: u64, style: Style) {
+  var rng = random.new(seed), steps = 0, marks = Marks()
+  tree: Proof = :step(any_step(edit rng, 3, edit steps))
+  for line in 1..=steps by 3 { marks[Span { line, start: 0, end: 0 }] = line }
+  for width in 1..=100 { expect too_wide(tree, marks, style, width) == [] }
+}
+
+test "a proof isn't split if it fits with a tag to spare" (seed: u64, style: Style) {
+  var rng = random.new(seed), steps = 0, unlimited = Pen(style, 1_000_000)
+  tree: Proof = :step(any_step(edit rng, 4, edit steps))
+  whole = unlimited.redraw(tree, Marks())
+  var pen = Pen(style, widest_line(whole) + " @{steps}".size)
+  expect pen.redraw(tree, Marks()) == whole
 }
