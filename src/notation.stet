@@ -95,6 +95,9 @@ fn operand(edit input: Scanner) -> Formula {
     fail expected(input, "a formula")
   }
 
+  // Redrawn by itself, it would share no column with its bar.
+  if page.width_of(name) == 0 { fail expected(input, "a letter that takes up a column") }
+
   _ = input.eat(name)
   :letter(name)
 }

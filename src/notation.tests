@@ -23,6 +23,15 @@ test "a letter can be any word but a sign's" {
   expect parse(name) == :letter(name)
 }
 
+test "a letter that has no width is refused" {
+  expect parse("(\u{1161})") fails BadFormula {
+    offset: 1,
+    message: "expected a letter that takes up a column",
+  }
+
+  expect parse("\u{1100}\u{1161}") == :letter("\u{1100}\u{1161}")
+}
+
 test "a mistake is reported where it is" {
   expect parse("") fails BadFormula { offset: 0, message: "expected a formula" }
   expect parse("P & or") fails BadFormula { offset: 4, message: "expected a formula" }

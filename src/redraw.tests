@@ -205,3 +205,39 @@ test "a proof isn't split if it fits with a tag to spare" (seed: u64, style: Sty
   var pen = Pen(style, widest_line(whole) + " @{steps}".size)
   expect pen.redraw(tree, Marks()) == whole
 }
+
+// Returns false if the text is refused.
+fn expect_same_redrawn(text: Str) -> Bool {
+  trees = read_proofs(text) catch page.Problem(_) { return false }
+  for tree in trees {
+    :step(step) = tree else panic("every proof ends with a bar")
+    var pen = Pen(:ascii, 80)
+    again = read_proofs(pen.redraw(tree, Map.of_pairs([(step.span, 1)])))
+    expect again.map(read => outline(read)) == [outline(tree)]
+  }
+
+  true
+}
+
+test "any name that's accepted at a bar's edge can be redrawn" {
+  parts = ["", " ", "x", "-", "--", "─", ">", "^", "1", ",", "(!1)", "@", "\u{301}"]
+  var accepted = 0
+  for number in 0..parts.size.pow(4) {
+    name = List.filled_by(4, at => parts[number / parts.size.pow(at) % parts.size]).join("")
+    for bar in ["---{name}", "{name}---"] {
+      if expect_same_redrawn("{bar}\nP & P & P & P & P & P") { accepted += 1 }
+    }
+  }
+
+  expect accepted > 20_000
+}
+
+test "any letter that's accepted can be redrawn" {
+  var accepted = 0
+  for code in 0..0x1_0000 {
+    letter = Char.of(u32(code)) else continue
+    if expect_same_redrawn("({letter})\n--- x\n P") { accepted += 1 }
+  }
+
+  expect accepted > 40_000
+}

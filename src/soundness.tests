@@ -1,6 +1,7 @@
 // The proofs start from trees and rules that have been read. These tests start from text, and end
 // with what's printed.
 import random
+import ./helpers { outline }
 import ./notation { parse }
 import ./page { Problem }
 import ./report
@@ -143,4 +144,6 @@ test "a damaged file is checked or refused, and what's checked can be read again
   rules = read_rules(rules_text) catch Problem(_) { return }
   first = report.check_all(proof_text, rules, 40) catch Problem(_) { return }
   expect report.check_all(first.text, rules, 40).has_faults == first.has_faults
+  expect proofs.read_proofs(first.text).map(tree => outline(tree))
+    == proofs.read_proofs(proof_text).map(tree => outline(tree))
 }
