@@ -77,3 +77,59 @@ test "a tag is a word, after a formula at the top or the bottom of a tree" {
 
   expect joined([("P", "x", "Q @a\n--- y\nR")]) fails Problem { line: 3, .. }
 }
+
+// One step of a small file, by the tags on its premises and its conclusion. "" is no tag.
+data Piece { name: Text, premises: List<Text>, tag: Text }
+
+// Writes a piece out as `outline` does, unless a tag has no piece or they go round in a circle.
+fn expanded(piece: Piece, pieces: [Piece], depth: Int = 0) -> Text? {
+  if depth == pieces.size { return none }
+  var premises = List<Text>()
+  for tag in piece.premises {
+    if tag == "" {
+      premises.push("P")
+    } else {
+      premises.push(
+        try expanded(try pieces.first_where(other => other.tag == tag), pieces, depth + 1)
+      )
+    }
+  }
+
+  "{piece.name}({premises.join(", ")}) P"
+}
+
+// The file's proofs, if writing them out uses each piece once.
+fn joined_plainly(pieces: [Piece]) -> List<Text>? {
+  var trees = List<Text>()
+  for piece in pieces {
+    if piece.tag == "" { trees.push(try expanded(piece, pieces)) }
+  }
+
+  if pieces.all(piece => trees.join(" ").count(piece.name) == 1) { trees } else { none }
+}
+
+test "three steps, however they're tagged, are joined exactly when each is used once" {
+  tags = ["", "@a", "@b"]
+  var accepted = 0
+  for number in 0..tags.size.pow(9) {
+    chosen = List.filled_by(9, at => tags[number / tags.size.pow(at) % tags.size])
+    pieces = List.filled_by(3, at => Piece {
+      name: "x{at}",
+      premises: [chosen[3 * at], chosen[3 * at + 1]],
+      tag: chosen[3 * at + 2],
+    })
+
+    text = pieces
+      .map(piece => "P{piece.premises.join("  P")}\n--------- {piece.name}\nP{piece.tag}\n")
+      .join("\n")
+    if joined_plainly(pieces) is some(trees) {
+      expect proofs.read_proofs(text).map(tree => outline(tree)) == trees
+      accepted += 1
+    } else {
+      expect proofs.read_proofs(text) fails Problem { .. }
+    }
+  }
+
+  // One file has three proofs, 24 have two, and 60 have one.
+  expect accepted == 85
+}

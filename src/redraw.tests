@@ -128,6 +128,20 @@ test "a redrawn proof reads back as the same proof" (seed: u64, style: Style, wi
   expect text.lines().all(line => width_of(line) <= max(pen.width, 150))
 }
 
+test "the pieces of several proofs are joined again in any order" (seed: u64, width: u8) {
+  var rng = random.new(seed), steps = 0, pen = Pen(:ascii, Int(width) + 1)
+  var wanted = List<Text>(), pieces = List<Text>()
+  for _ in 0..3 {
+    tree: Proof = :step(any_step(edit rng, 4, edit steps))
+    wanted.push(outline(tree))
+    text = pen.redraw(tree, Marks())
+    for piece in text.split_text("\n\n") { pieces.push(piece) }
+  }
+
+  rng.shuffle(edit pieces)
+  expect read_proofs(pieces.join("\n\n")).map(read => outline(read)).sorted() == wanted.sorted()
+}
+
 // The mark that each step should have, or "", from the bottom up.
 fn wanted_marks(tree: Proof, marks: Marks) -> List<Text> {
   :step(step) = tree else return []
