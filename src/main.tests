@@ -81,3 +81,23 @@ test "the output can be checked again, and each proof has tags of its own" with 
 fn drawings(output: Str) -> Text {
   output.lines().filter(line => not line.starts_with("#")).join("\n")
 }
+
+test "the drawing keeps to --width, which is 80 unless it's given" with scenarios {
+  with_tool(() => {
+    (option, width) = each(("", 80), (" --width 30", 30), (" -w 100", 100))
+    excess = each(0, 1)
+
+    // In one piece, this takes `width + excess` columns.
+    long = "P & {"Q".repeat(width + excess - 18)}"
+    typed = [
+      "P & Q      {long}",
+      "----- &E   ----- &E",
+      "  P          P",
+      "  ------------ &I",
+      "     P & P",
+    ]
+    drawn = drawings(run_command("rules{option}", input: typed.join("\n")).stdout)
+    expect drawn.lines().all(line => line.size <= width)
+    expect drawn.contains("@1") == (excess > 0)
+  })
+}

@@ -59,3 +59,27 @@ test "a bar that's mistyped is reported as a bar" {
     ..,
   }
 }
+
+// Something to type, with its width and the columns, counted from 0, that it should be found at.
+table Sample | typed: Str    | width: Int | start: Int | end: Int | found_as: Str {
+  letter     | "P"           | 1          | 0          | 1        | "P"
+  arrow      | "[P -> Q]^1"  | 10         | 0          | 10       | "[P -> Q]^1"
+  wide       | "雨 ∧ φ @a"   | 9          | 0          | 9        | "雨 ∧ φ @a"
+  name_after | "--- ∧E (!2)" | 11         | 0          | 3        | "bar ∧E"
+  name_first | "雨 I ────"   | 9          | 5          | 9        | "bar 雨 I"
+  name_joins | "---->I"      | 6          | 0          | 3        | "bar ->I"
+}
+
+test "all that's typed on a line is found once, at its columns" (samples: List<(Sample, u8)>) {
+  var line = "", column = 1, statements = List<Text>(), bars = List<Text>()
+  for (sample, spaces) in samples {
+    indent = Int(spaces) % 5
+    line.add("{" ".repeat(indent)}{sample.typed}  ")
+    column += indent
+    wanted = "{column + sample.start}..{column + sample.end} {sample.found_as}"
+    if sample.found_as.starts_with("bar") { bars.push(wanted) } else { statements.push(wanted) }
+    column += sample.width + 2
+  }
+
+  expect found("{line}\n") == statements + bars
+}

@@ -29,6 +29,14 @@ expect_last_line '# Not proved: 2 faulty steps.'
 check 2 missing
 grep -q 'missing: no such file or folder' err
 
+# A report that can't be written doesn't pass for a verdict.
+if [ -w /dev/full ]; then
+  code=0
+  "$PROGRAM" "$examples/classical.rules" "$examples/distribute.proof" > /dev/full 2> err || code=$?
+  [ "$code" = 3 ] || { echo "expected exit code 3 on a full disk, but got $code"; exit 1; }
+  grep -q 'output was lost' err
+fi
+
 # One branch of 10,000 steps, each typed on its own, whose top assumption is closed at the bottom.
 awk 'BEGIN {
   print "P -> P  [P]^1\n------------- ->E\nP @1\n"
