@@ -135,12 +135,6 @@ fn graft_each(row: [Figure], edit branches: Map<Text, Branch>) -> List<Figure> {
         == row[..done].sum(each => uses_of(item, each)) + unused(item, old branches)
     }
 
-    invariant every figures: List<Figure> {
-      if come_from(old branches, figures) {
-        every i, tree in joined { is_joined(tree, row[i], figures) }
-      }
-    }
-
     joined.push(graft(drawn, edit branches))
   }
 

@@ -87,18 +87,6 @@ proof fn shared_out<X: Exact, H: Exact>(
 
   claim holders.sum(share) == xs.sum(weight)
 
-  prove every x in xs {
-    weight(x) == holders.sum(holder => if holds(holder, x) { weight(x) } else { 0 })
-  } by {
-    sum_where(holders, holder => holds(holder, x), weight(x))
-  }
-
-  prove every holder in holders {
-    share(holder) == xs.sum(x => if holds(holder, x) { weight(x) } else { 0 })
-  } by {
-    filter_sum(xs, x => holds(holder, x), weight)
-  }
-
   sum_by_rows_or_columns(
     holders,
     xs,
@@ -106,8 +94,4 @@ proof fn shared_out<X: Exact, H: Exact>(
     share,
     weight,
   )
-}
-
-proof fn sum_where<X: Exact>(xs: [X], passes: fn(X) -> Bool, amount: Int) {
-  claim xs.sum(x => if passes(x) { amount } else { 0 }) == amount * xs.count(passes)
 }

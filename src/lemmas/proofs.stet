@@ -15,14 +15,10 @@ proof fn bars_become_steps(rows: [page.Row], figures: [Figure], joined: [Figure]
     }
   } by {
     item = page.Item.bar(bar)
-    prove row.copies(item) > 0
-    prove every other in rows { other.copies(item) >= 0 }
-    prove page.in_rows(item, rows) > 0
     prove every drawn in figures { branches.uses_of(item, drawn) == drawn.copies(item) } by {
       every_bar_is_used(bar, drawn)
     }
 
-    prove joined.sum(drawn => branches.uses_of(item, drawn)) > 0
     prove every i, drawn in joined {
       if branches.uses_of(item, drawn) > 0 { trees[i].has_step_at(bar.span) }
     } by {
