@@ -13,12 +13,14 @@ pub data Report { text: Text, has_faults: Bool }
 // The line says "Proved" only of a proof with no faulty step, and then gives its conclusion, and
 // the formulas of its open assumptions and no others.
 spec fn is_outcome(line: Str, tree: Proof, rules: [Rule], style: Style) -> Bool {
-  if faulty_in(tree, rules).size > 0 { return line.starts_with("Not proved: ") }
+  if faulty_in(tree, rules).size > 0 { return is_denial(line) }
   any given: List<Text> {
     are_formulas_of(given, open_in(tree, rules), style)
       and is_sequent(line, given, tree.formula(), style)
   }
 }
+
+spec fn is_denial(line: Str) -> Bool { line.starts_with("Not proved: ") and not line.has('\n') }
 
 spec fn are_formulas_of(given: [Text], open: [Assumption], style: Style) -> Bool {
   (every assumption in open { given.has(assumption.formula.show(style)) })
@@ -87,7 +89,7 @@ fn check_one(tree: Proof, number: Int, rules: [Rule], style: Style, edit pen: Pe
   drawing = pen.redraw(tree, marks_of(verdict))
   remarks = describe(verdict, style).join("\n# ")
   Report {
-    text: "# {heading}\n\n{drawing}\n# {remarks}" + "\n# {outcome(tree, verdict, style)}\n",
+    text: "# {heading}\n\n{drawing}\n# {remarks}\n# {outcome(tree, verdict, style)}\n",
     has_faults: not verdict.faults.is_empty(),
   }
 }
@@ -129,7 +131,7 @@ fn outcome(tree: Proof, verdict: Verdict, style: Style) -> Text {
         and is_sequent(result, given, tree.formula(), style)
     }
   } else {
-    result.starts_with("Not proved: ")
+    is_denial(result)
   }
 
   if not verdict.faults.is_empty() {
