@@ -33,6 +33,7 @@ The spec is a brief, so these were decided here. README.md gives the notation.
 - "And" and "or" group to the left.
 - Trees that stand side by side have to end on the same line, and a formula with no bar at all is
   refused. Otherwise a premise that had missed its bar could pass for another proof.
+- In `--->I`, the last dash counts toward a bar's three, but its column belongs to the name.
 - A letter that takes up no column, such as a lone Hangul combining vowel, is refused.
 - A line with only a comment counts as blank.
 - Tags are shared by all the proofs in a file. Each names one branch, which is used once.

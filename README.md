@@ -8,7 +8,8 @@ Build it with `stet build`, which writes `tmp/main`, and copy that to your PATH 
     prooftree [--width N] RULES [PROOFS]
 
 With no PROOFS, it reads standard input. It exits with 0 if every step is right, 1 if one is faulty,
-2 if a file can't be read or understood, and 3 if output was lost.
+2 if a file can't be read or understood, and 3 if output was lost. If the reader of a pipe closes it
+early, as `head` does, it stops quietly with 141.
 
     $ prooftree examples/classical.rules examples/mistakes.proof
     # Proof 1, which ends on line 7
@@ -32,7 +33,8 @@ With no PROOFS, it reads standard input. It exits with 0 if every step is right,
 
 Places are given as line:column in your file. The output is itself a file of proofs, so you can save
 it, mend it and check it again. The redrawing joins your branches, and splits them again to stay
-within `--width` (80 by default). A single step that's wider than that is drawn whole.
+within `--width` (80 by default). A single step that's wider than that is drawn whole, and keeps
+any branches that fit in the columns that it needs anyway.
 
 ## Typing a proof
 
@@ -81,6 +83,22 @@ any of them. No rules are built in, so start from [examples/classical.rules](exa
 
 ## What's proved, and what's tested
 
+The proofs start from the statements and bars found on each line, and end at the exit code. They're
+about runs that finish.
+
+Proved, for any file of proofs that's accepted:
+
+- Each statement and bar that was found is in the trees once. Each premise is on the line above its
+  bar, each conclusion is on the line below, and both share a column with it.
+- Joining puts each continued branch in place of a premise with the same tag and formula. It drops no
+  bar or assumption, and uses none twice.
+- Each bar becomes a step that's checked, with the name and labels at its edge and with its own
+  premises and conclusion.
+
+Proved, for each pair of neighboring lines inside a tree: they're accepted exactly when each premise is
+over one bar, and each bar has one conclusion of its own. Each bar then gets just the premises that
+are over it, in order.
+
 Proved, for any proof and rules once they have been read:
 
 - A step is found faulty exactly when one of its labels closes nothing, or no rule of its name fits it
@@ -90,13 +108,25 @@ Proved, for any proof and rules once they have been read:
 - If the rules agree with the classical truth tables, a proof with no faults has a conclusion that's
   true whenever its open assumptions are. The program doesn't check that your rules do agree.
 
-Proved, for each pair of neighboring lines inside a tree: they're accepted exactly when each premise is
-over one bar, and each bar has one conclusion of its own. Each bar then gets just the premises that
-are over it, in order.
+Proved, of the report:
 
-Only tested: finding the columns of things on a line, putting the lines together into trees, reading
-formulas, rules and labels, joining continued branches, the wording and marks of the report, and that
-a redrawn proof reads back as the same proof.
+- It has a section for each proof, in order. That ends with "Not proved" if a step is faulty. Otherwise
+  it ends with "Proved", the formulas of the open assumptions and no others, and the conclusion.
+- Apart from `--help`, an exit code of 0 means that no step is faulty and 1 that some step is, and in
+  both cases the whole report was sent to standard output.
+
+Only tested:
+
+- Finding the statements and bars on a line, and their columns.
+- Reading and printing a formula. The proofs above use the program's own reader and printer, so they
+  would miss a mistake in either.
+- Turning a rule's tree into a rule, and passing on the right files and width from the command line.
+- That a whole file which is well drawn is accepted, and that its premises stay in order from line to
+  line. For tags, every way to put two of them on three steps is compared with a plain model.
+- The report's lists of faults and open assumptions, with their places and wording.
+- The redrawing, on generated proofs: it reads back as the same proof, each mark is on its own step, and
+  a piece goes past `--width` only as far as its last step would by itself.
 
 Depth is limited only by the stack. A branch of 10,000 steps takes under a second. One of 100,000
-steps, or a formula nested a million deep, can stop the program with "the recursion is too deep".
+steps, or a formula nested a million deep, can stop the program with "the recursion is too deep" and
+exit code 101.
