@@ -101,3 +101,12 @@ test "the drawing keeps to --width, which is 80 unless it's given" with scenario
     expect drawn.contains("@1") == (excess > 0)
   })
 }
+
+test "a faulty proof can't hide in a comment whose line ends with a lone CR" with scenarios {
+  with_tool(() => {
+    second = "# Exercise 2\n{wrong}".replace("\n", "\r")
+    expect run_command("rules", input: "{right}\n{second}") == refusal(
+      "standard input:5:13: only some editors end the line here, so use a plain line ending"
+    )
+  })
+}
