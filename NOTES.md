@@ -36,6 +36,8 @@ The spec is a brief, so these were decided here. README.md gives the notation.
 - In `--->I`, the last dash counts toward a bar's three, but its column belongs to the name.
 - A letter that takes up no column, such as a lone Hangul combining vowel, is refused.
 - A line with only a comment counts as blank.
+- Lines end with LF or CR LF. Any other line break in the middle of a line, such as a lone CR or U+2028,
+  is refused, even in a comment.
 - Tags are shared by all the proofs in a file. Each names one branch, which is used once.
 - A file that can't be understood gets one message, for the first problem found, and no report. So does
   a file with no rules or no proofs.

@@ -69,9 +69,29 @@ pub fn read_rows(text: Str) -> List<Row> {
   }
 
   var rows = List<Row>()
-  for index, line in text.lines() { rows.push(read_row(line.cut('#').0.trim_end(), index + 1)) }
+  for index, line in text.lines() {
+    (drawn, comment) = line.cut('#')
+    rows.push(read_row(drawn.trim_end(), index + 1))
+    if comment is some(words) {
+      refuse_unclear_end(words.trim_end(), index + 1, column: width_of(drawn) + 2)
+    }
+  }
+
   rows
 }
+
+// An editor could show the rest of the comment as lines of a proof, which would go unchecked.
+fn refuse_unclear_end(comment: Str, line: Int, column: Int) {
+  (before, rest) = unicode.split_prefix_where(comment, c => not is_line_break(c))
+  if rest.is_empty() { return }
+  fail Problem {
+    line,
+    column: column + width_of(before),
+    message: "only some editors end the line here, so use a plain line ending",
+  }
+}
+
+fn is_line_break(c: Char) -> Bool { c is '\n'..='\r' | '\u{85}' | '\u{2028}' | '\u{2029}' }
 
 fn read_row(text: Str, line: Int) -> Row {
   claim if succeeds { result.is_on(line) }
