@@ -83,3 +83,19 @@ test "all that's typed on a line is found once, at its columns" (samples: List<(
 
   expect found("{line}\n") == statements + bars
 }
+
+test "a character that can't be seen is refused, and not made part of a name" {
+  expect found("----- &E\u{200b}") fails Problem {
+    line: 1,
+    column: 9,
+    message: "there's an invisible character here, U+200B, so delete it",
+  }
+
+  expect found(each("P & Q\u{3164}", "--- →\u{fe0e}E", "--- &\u{ad}E")) fails Problem {
+    column: 6,
+    ..,
+  }
+
+  // Joining two files with `cat` can leave a byte order mark in the middle.
+  expect read_rows("\u{feff}# one\n\u{feff}# two\n") fails Problem { line: 2, column: 1, .. }
+}
