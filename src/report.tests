@@ -1,4 +1,5 @@
 import random
+import unicode
 import ./rules { read_rules }
 
 const classical: Str = embed "../examples/classical.rules"
@@ -167,4 +168,33 @@ test "each proof's faults and open assumptions are listed where they were typed"
 
   // Each fault has one mark in a drawing, and one on its explanation.
   expect checked.text.count("(!") == 2 * wanted.count(line => line.ends_with("is faulty."))
+}
+
+// The characters that have a Unicode property.
+fn chars_with(property: Str) -> List<Char> {
+  ranges = unicode.property_ranges(property) else panic("it's a property")
+  var chars = List<Char>()
+  for range in ranges.chunks(2) {
+    for code in range[0]..=range[1] { chars.push(Char.of(u32(code)) else continue) }
+  }
+
+  chars
+}
+
+test "a character that can't be seen never changes a report without a word" {
+  rules = read_rules(classical)
+  source = "[P]^1\n------ ->I^1\nP -> P\n"
+  wanted = check_all(source, rules, 80)
+  expect not wanted.has_faults
+  unseen = chars_with(each("Default_Ignorable_Code_Point", "Format"))
+  expect unseen.has('\u{200b}')
+  for c in unseen {
+    for at in 0..=source.size {
+      checked = check_all("{source[..at]}{c}{source[at..]}", rules, 80) catch page.Problem(_) {
+        continue
+      }
+
+      expect checked == wanted
+    }
+  }
 }
