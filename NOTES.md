@@ -35,6 +35,8 @@ The spec is a brief, so these were decided here. README.md gives the notation.
   refused. Otherwise a premise that had missed its bar could pass for another proof.
 - In `--->I`, the last dash counts toward a bar's three, but its column belongs to the name.
 - A letter that takes up no column, such as a lone Hangul combining vowel, is refused.
+- Outside comments, a character that can't be seen is refused, such as a zero-width space, a soft hyphen
+  or a variation selector. A byte order mark is allowed at the very start of a file.
 - A line with only a comment counts as blank.
 - Lines end with LF or CR LF. Any other line break in the middle of a line, such as a lone CR or U+2028,
   is refused, even in a comment.

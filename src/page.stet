@@ -97,6 +97,7 @@ fn read_row(text: Str, line: Int) -> Row {
   claim if succeeds { result.is_on(line) }
 
   refuse_unclear_columns(text, line)
+  refuse_invisible(text, line)
   var row = Row {}, column = 1
   for part in text.split_text(" ".repeat(gap)) {
     words = part.trim_start()
@@ -126,6 +127,21 @@ fn refuse_unclear_columns(text: Str, line: Int) {
     column: 1 + width_of(before),
     message: "{what} makes the columns unclear, so use plain spaces",
   }
+}
+
+// Two names that look the same would differ, and a right step would be marked as faulty.
+fn refuse_invisible(text: Str, line: Int) {
+  (before, rest) = unicode.split_prefix_where(text, c => not is_invisible(c))
+  found = rest.chars.first() else return
+  fail Problem {
+    line,
+    column: 1 + width_of(before),
+    message: "there's an invisible character here, U+{Int(found).hex(4).upper_ascii()}, so delete it",
+  }
+}
+
+fn is_invisible(c: Char) -> Bool {
+  unicode.is_default_ignorable(c) or unicode.category(c) is :format
 }
 
 fn read_bar(words: Str, span: Span) -> Bar? {
