@@ -198,3 +198,21 @@ test "a character that can't be seen never changes a report without a word" {
     }
   }
 }
+
+// Checks one step from `premise` to `conclusion`, under a rule that only repeats a formula.
+fn is_repeat(rule: Str, edge: Str, premise: Str, conclusion: Str) -> Bool {
+  rules = read_rules("A\n--- {rule}\nA")
+  not check_all("{premise}\n--- {edge}\n{conclusion}", rules, 80).has_faults
+}
+
+test "an accent can be part of its letter, or be typed after it" {
+  expect is_repeat("r\u{e9}it", "re\u{301}it", "P", "P")
+  expect is_repeat("x", "x", "\u{e9}t\u{e9}", "e\u{301}te\u{301}")
+  expect is_repeat("x", "x", "वर्षा", "वर्षा")
+
+  // The ohm sign is another code for capital omega.
+  expect is_repeat("x", "x", "\u{2126}", "\u{3a9}")
+
+  expect not is_repeat("reit", "re\u{301}it", "P", "P")
+  expect not is_repeat("x", "x", each("e\u{301}", "e₁", "𝑒"), "e")
+}
