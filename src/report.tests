@@ -216,3 +216,21 @@ test "an accent can be part of its letter, or be typed after it" {
   expect not is_repeat("reit", "re\u{301}it", "P", "P")
   expect not is_repeat("x", "x", each("e\u{301}", "e₁", "𝑒"), "e")
 }
+
+test "spellings that Unicode counts as the same are one name, and one letter" {
+  var letters = 0
+  for c in chars_with("Assigned") {
+    spellings = ["a{c}", unicode.nfd("a{c}"), unicode.nfc("a{c}")]
+    if spellings[0] == spellings[1] or c.is_space() { continue }
+    for first in spellings {
+      for second in spellings {
+        expect is_repeat(first, second, "P", "P")
+        if unicode.is_letter(c) { expect is_repeat("x", "x", first, second) }
+      }
+    }
+
+    if unicode.is_letter(c) { letters += 1 }
+  }
+
+  expect letters > 12_000
+}
