@@ -30,6 +30,8 @@ The spec is a brief, so these were decided here. README.md gives the notation.
   label, and a step is faulty if the rule can't close every open assumption above it with that label.
 - Formulas match by their structure, so `~P` doesn't match `A -> _|_`, and nor is `P & Q` the same as
   `Q & P`. Rules' names match letter for letter, so `&I` isn't `∧I`.
+- In names and letters, spellings that Unicode counts as the same are the same, so `é` can be one
+  character or two. An accent makes another letter, so `Ā` has nothing to do with `A`.
 - "And" and "or" group to the left.
 - Trees that stand side by side have to end on the same line, and a formula with no bar at all is
   refused. Otherwise a premise that had missed its bar could pass for another proof.

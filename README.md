@@ -65,7 +65,8 @@ any branches that fit in the columns that it needs anyway.
 | or | `\|` `∨` `\/` `or` |
 | implies, which groups to the right | `->` `→` `=>` `⊃` `implies` |
 
-Any other word, such as `P`, `φ₁` or `rain`, is a letter. Labels and tags are ASCII letters and digits.
+Any other word, such as `P`, `φ₁` or `rain`, is a letter. After its first character, a word can also
+have accents, digits, subscript digits, `_` and primes. Labels and tags are ASCII letters and digits.
 
 ## Typing rules
 

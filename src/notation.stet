@@ -116,7 +116,9 @@ fn next_word(input: Scanner) -> Str {
 }
 
 fn continues_word(c: Char) -> Bool {
-  unicode.is_letter(c) or c is '0'..='9' | '₀'..='₉' | '_' | '\'' | '′'
+  unicode.is_letter(c)
+    or c is '0'..='9' | '₀'..='₉' | '_' | '\'' | '′'
+    or unicode.category(c) is :nonspacing_mark | :spacing_mark
 }
 
 fn expected(input: Scanner, what: Str) -> BadFormula {

@@ -1,4 +1,7 @@
 // Finds the statements and bars on each line of a file, and the columns that they take up.
+//
+// Their text is put in Unicode's composed form, so that how an accent was typed makes no
+// difference.
 import unicode
 
 // Lines and columns count from 1, and columns are those on the screen. `end` is just past the span.
@@ -108,7 +111,7 @@ fn read_row(text: Str, line: Int) -> Row {
     if read_bar(words, span) is some(bar) {
       row.bars.push(bar)
     } else {
-      row.statements.push(Statement { span, text: words })
+      row.statements.push(Statement { span, text: unicode.nfc(words) })
     }
   }
 
@@ -162,7 +165,7 @@ fn read_bar(words: Str, span: Span) -> Bar? {
     fail span.problem("a bar has words at one edge only, and two spaces around it otherwise")
   }
 
-  edge = without_marks("{left}{right}")
+  edge = unicode.nfc(without_marks("{left}{right}"))
   if edge.is_empty() {
     fail span.problem("this bar needs a rule's name, at most one space from its edge")
   }
