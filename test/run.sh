@@ -64,3 +64,15 @@ awk 'BEGIN {
 }' > wide
 check 0 wide
 [ "$(grep -c '^# Proved: P & Q |- Q$' out)" = 2000 ]
+
+# One step with 3,000 branches, which all have to be drawn elsewhere.
+awk 'BEGIN {
+  split("P      ,--- x  ,P      ,-------", rows, ",")
+  for (row = 1; row <= 4; row++) {
+    for (i = 0; i < 3000; i++) printf "%s", rows[row]
+    print row == 4 ? " x" : ""
+  }
+  print "P"
+}' > fan
+(ulimit -t 20; check 1 fan)
+expect_last_line '# Not proved: 3,001 faulty steps.'
