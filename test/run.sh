@@ -5,11 +5,12 @@ set -eu
 examples=$(dirname "$0")/../examples
 
 # Checks a file against the sample rules, saves the output in `out`, and checks the exit code.
+# No run needs more than a second or so, and one that takes 20 s of processor time is killed.
 check() {
   expected_code=$1
   shift
   code=0
-  "$PROGRAM" "$examples/classical.rules" "$@" > out 2> err || code=$?
+  (ulimit -t 20; exec "$PROGRAM" "$examples/classical.rules" "$@") > out 2> err || code=$?
   if [ "$code" != "$expected_code" ]; then
     echo "$*: expected exit code $expected_code, but got $code: $(cat err)"
     exit 1
@@ -65,14 +66,21 @@ awk 'BEGIN {
 check 0 wide
 [ "$(grep -c '^# Proved: P & Q |- Q$' out)" = 2000 ]
 
-# One step with 3,000 branches, which all have to be drawn elsewhere.
-awk 'BEGIN {
-  split("P      ,--- x  ,P      ,-------", rows, ",")
-  for (row = 1; row <= 4; row++) {
-    for (i = 0; i < 3000; i++) printf "%s", rows[row]
-    print row == 4 ? " x" : ""
+# One step with 3,000 branches, which all have to be drawn elsewhere. From left to right they have
+# the same height, or get taller, get shorter, or go up and down.
+for height in 1 '1 + int(i / 1000)' '3 - int(i / 1000)' '1 + i % 3'; do
+  awk "function height(i) { return $height }"'
+  function row(level, cell,  i) {
+    for (i = 0; i < 3000; i++) printf "%-7s", (height(i) >= level ? cell : "")
+    print ""
   }
-  print "P"
-}' > fan
-(ulimit -t 20; check 1 fan)
-expect_last_line '# Not proved: 3,001 faulty steps.'
+  BEGIN {
+    for (level = 3; level >= 1; level--) { row(level, "P"); row(level, "--- x") }
+    row(1, "P")
+    for (i = 0; i < 3000; i++) printf "-------"
+    print " x\nP"
+  }' > fan
+  check 1 fan
+  steps=$(if [ "$height" = 1 ]; then echo 3,001; else echo 6,001; fi)
+  expect_last_line "# Not proved: $steps faulty steps."
+done
