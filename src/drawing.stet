@@ -79,7 +79,7 @@ pub fn Drawing.text(self) -> Text {
 fn plan(premises: [Drawing], foot: Foot) -> Plan {
   var shifts = List<Int>()
   for index, premise in premises {
-    shifts.push(List.filled_by(index, i => shifts[i] + distance(premises[i], premise)).max() else 0)
+    shifts.push(if index == 0 { 0 } else { distance(premises[..index], shifts, premise) })
   }
 
   var start = 0, end = 0
@@ -103,11 +103,18 @@ fn plan(premises: [Drawing], foot: Foot) -> Plan {
   Plan { shifts, bar, conclusion, start: left, end: right }
 }
 
-// Returns how far `right` has to move to be clear of `left` on every line that they both have.
-fn distance(left: Drawing, right: Drawing) -> Int {
-  var needed = Int.min_value()
-  for index in 0..min(left.lines.size, right.lines.size) {
-    needed = max(needed, left.lines[index].end + gap - right.lines[index].start)
+// Returns how far `right` has to move to be clear of the drawings on its left, once they have moved
+// by `shifts`. On each line, only the nearest one that has that line can be in the way.
+fn distance(lefts: [Drawing], shifts: [Int], right: Drawing) -> Int {
+  var needed = Int.min_value(), cleared = 0
+  for index, left in reverse lefts {
+    while cleared < min(left.lines.size, right.lines.size) {
+      end = left.lines[cleared].end + shifts[index]
+      needed = max(needed, end + gap - right.lines[cleared].start)
+      cleared += 1
+    }
+
+    if cleared == right.lines.size { break }
   }
 
   needed
