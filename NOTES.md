@@ -13,6 +13,17 @@ The spec is a brief, so these were decided here. README.md gives the notation.
   it is a typing slip or a reach into another branch. Some textbooks do label such steps.
 - **May a branch that's continued elsewhere be used twice, as a lemma?** No. Its conclusion would be a
   premise of two bars.
+- **Should a rule that's unsound get a warning?** It gets none, since the rules are the student's. But
+  `F`, `T`, `true` and `False` are placeholders, so a rule from `False` to `A` lets anything be "Proved"
+  from anything. The alternative is to try each rule against the truth tables.
+- **Should a faulty step still close the assumptions that it names?** It doesn't. So if its label is
+  used again further down, that step can be marked too, though mending the first would mend both.
+- **Is `----->I` a bar named `->I`, or `>I`?** It's `->I`, so a rule named `>I` needs a space before it.
+  `--->I` is accepted, though only two of its columns are the bar's. The alternative is to refuse it.
+- **Should there be a limit on size?** The spec gives none, so there's none, and README.md says what
+  is slow or overflows the stack. With a limit, such input would get a message and exit code 2.
+- **Is a pipe that's closed early lost output?** No. The program stops quietly with 141, as other
+  commands do, and not with 3.
 
 ## Rules that must always hold
 1. Each premise belongs to exactly one bar. If my drawing leaves that in doubt, I'm told, and nothing
@@ -35,7 +46,6 @@ The spec is a brief, so these were decided here. README.md gives the notation.
 - "And" and "or" group to the left.
 - Trees that stand side by side have to end on the same line, and a formula with no bar at all is
   refused. Otherwise a premise that had missed its bar could pass for another proof.
-- In `--->I`, the last dash counts toward a bar's three, but its column belongs to the name.
 - A letter that takes up no column, such as a lone Hangul combining vowel, is refused.
 - Outside comments, a character that can't be seen is refused, such as a zero-width space, a soft hyphen
   or a variation selector. A byte order mark is allowed at the very start of a file.

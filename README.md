@@ -82,6 +82,9 @@ assumptions that may be closed above it, written `[A]` or `[A, B]`. A bar with n
 Premises have to come in the rule's order. Several rules can share a name, and a step may then follow
 any of them. No rules are built in, so start from [examples/classical.rules](examples/classical.rules).
 
+Your rules are taken on trust. Falsum is the only constant, so `F`, `False`, `T` and `true` are
+placeholders like any other letter, and a rule that has one of them will fit any formula there.
+
 ## What's proved, and what's tested
 
 The proofs start from the statements and bars found on each line, and end at the exit code. They're
@@ -118,7 +121,8 @@ Proved, of the report:
 
 Only tested:
 
-- Finding the statements and bars on a line, and their columns.
+- Finding the lines and comments in a file, and the statements, bars, names and columns on each line.
+  The proofs above would miss anything that was overlooked there.
 - Reading and printing a formula. The proofs above use the program's own reader and printer, so they
   would miss a mistake in either.
 - Turning a rule's tree into a rule, and passing on the right files and width from the command line.
@@ -128,6 +132,11 @@ Only tested:
 - The redrawing, on generated proofs: it reads back as the same proof, each mark is on its own step, and
   a piece goes past `--width` only as far as its last step would by itself.
 
-Depth is limited only by the stack. A branch of 10,000 steps takes under a second. One of 100,000
-steps, or a formula nested a million deep, can stop the program with "the recursion is too deep" and
-exit code 101.
+## Large input
+
+Depth is limited only by the stack. A branch of 10,000 steps takes under a second, and one of 40,000
+can take ten. One of 100,000 steps, or a formula nested 100,000 deep, can stop the program with "the
+recursion is too deep" and exit code 101.
+
+If a rule's brackets have many placeholders that are in none of its premises or its conclusion, every
+way to match them is tried. Seven can take a second, and eight far longer.
