@@ -50,8 +50,8 @@ The spec is a brief, so these were decided here. README.md gives the notation.
 - Outside comments, a character that can't be seen is refused, such as a zero-width space, a soft hyphen
   or a variation selector. A byte order mark is allowed at the very start of a file.
 - A line with only a comment counts as blank.
-- Lines end with LF or CR LF. Any other line break in the middle of a line, such as a lone CR or U+2028,
-  is refused, even in a comment.
+- Lines end with LF or CR LF. Any other line break, such as a lone CR or U+2028, is refused inside a
+  drawing or a comment. Only a CR, VT or FF at the end of a line, or just before its `#`, is ignored.
 - Tags are shared by all the proofs in a file. Each names one branch, which is used once.
 - A file that can't be understood gets one message, for the first problem found, and no report. So does
   a file with no rules or no proofs.
