@@ -1,29 +1,7 @@
 # Notes
 
 ## Open questions about the spec
-The spec is a brief, so these were decided here. README.md gives the notation.
-
-- **Is there a falsum?** The spec names only and, or, not and implies. The usual rules for "not" need
-  one, and every letter in a rule is a placeholder, so `_|_` is built in as the only constant.
-- **Does the order of premises matter?** Yes. To allow another order, the student adds a second rule
-  with the same name.
-- **Is an open assumption a fault?** No, even one in brackets, since the proof may be unfinished. It
-  is listed, and it stands to the left of `|-` in what was proved.
-- **May a step close nothing?** Yes, if it has no label. A label that closes nothing is a fault, since
-  it is a typing slip or a reach into another branch. Some textbooks do label such steps.
-- **May a branch that's continued elsewhere be used twice, as a lemma?** No. Its conclusion would be a
-  premise of two bars.
-- **Should a rule that's unsound get a warning?** It gets none, since the rules are the student's. But
-  `F`, `T`, `true` and `False` are placeholders, so a rule from `False` to `A` lets anything be "Proved"
-  from anything. The alternative is to try each rule against the truth tables.
-- **Should a faulty step still close the assumptions that it names?** It doesn't. So if its label is
-  used again further down, that step can be marked too, though mending the first would mend both.
-- **Is `----->I` a bar named `->I`, or `>I`?** It's `->I`, so a rule named `>I` needs a space before it.
-  `--->I` is accepted, though only two of its columns are the bar's. The alternative is to refuse it.
-- **Should there be a limit on size?** The spec gives none, so there's none, and README.md says what
-  is slow or overflows the stack. With a limit, such input would get a message and exit code 2.
-- **Is a pipe that's closed early lost output?** No. The program stops quietly with 141, as other
-  commands do, and not with 3.
+None. The owner has settled the earlier ones, which are under "Decided by the owner" below.
 
 ## Rules that must always hold
 1. Each premise belongs to exactly one bar. If my drawing leaves that in doubt, I'm told, and nothing
@@ -32,11 +10,19 @@ The spec is a brief, so these were decided here. README.md gives the notation.
    step closes.
 3. An assumption is closed only by a step below it on its own branch. Every other one is listed as open.
 4. A step is marked as faulty exactly when none of my rules of that name allows it.
-5. If my rules are sound, I'm never told that I've proved something that doesn't follow.
+5. Whatever my rules are, a proof that ends with "Proved" and has no warning has a conclusion that's
+   true whenever its open assumptions are. If my rules are sound, that goes for every "Proved".
 6. The redrawn proof is the proof that I typed.
+7. A rule is called unsound only if it does fail on the row that I'm shown.
+8. A warning never changes which steps are faulty or which assumptions are open.
 
 ## Other rules that a user would notice
-- A faulty step closes nothing. The steps below it are still checked, as if its conclusion were right.
+- The steps below a faulty one are still checked, as if its conclusion were right.
+- A step that isn't faulty, and that no sound rule of its name allows, relies on the first rule that
+  does allow it, whether that one is unsound or untried. Rules are in the order of their bars, by line
+  and then by column.
+- A warning lists all of the rule's placeholders, sorted by code point, and gives the first row that
+  fails, where false comes before true and the first placeholder changes slowest.
 - A label can be used again. An assumption is closed by the nearest correct step below it that has its
   label, and a step is faulty if the rule can't close every open assumption above it with that label.
 - Formulas match by their structure, so `~P` doesn't match `A -> _|_`, and nor is `P & Q` the same as
@@ -57,3 +43,18 @@ The spec is a brief, so these were decided here. README.md gives the notation.
   a file with no rules or no proofs.
 - The output uses `¬ ∧ ∨ → ⊥ ─ ⊢` if the proofs have any of `¬ ∧ ∨ → ⊃ ⊥ ─` outside comments, and ASCII
   otherwise. The redrawing drops comments, and numbers its own tags.
+
+### Decided by the owner
+- A proof that relies on an unsound rule gets a warning, and so does one that relies on a rule with over
+  16 placeholders, which isn't tried. The rule isn't refused, since the logic may not be classical.
+- `_|_` is built in as the only constant, since the usual rules for "not" need one.
+- The order of premises matters. To allow another order, add a second rule with the same name.
+- An open assumption isn't a fault, even one in brackets, since the proof may be unfinished. It is
+  listed, and it stands to the left of `|-` in what was proved.
+- A step may close nothing if it has no label. A label that closes nothing is a fault.
+- A branch that's continued elsewhere can't be used twice, as a lemma.
+- A faulty step closes nothing. So if its label is used again further down, that step can be marked too.
+- `----->I` is a bar named `->I`, so a rule named `>I` needs a space before it. `--->I` is a bar too,
+  though only two of its columns are the bar's.
+- There's no limit on size. README.md says what is slow or overflows the stack.
+- A pipe that's closed early isn't lost output. The program stops quietly with 141, and not with 3.
