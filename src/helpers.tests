@@ -1,4 +1,5 @@
 // What the tests of several modules share.
+import ./formula { Formula }
 import ./proofs { Proof }
 
 // Writes all of a proof but its layout, as `rule^label(premise, premise) conclusion`.
@@ -13,5 +14,17 @@ pub fn outline(tree: Proof) -> Text {
       premises = step.premises.map(premise => outline(premise)).join(", ")
       "{step.rule}{labels}({premises}) {step.conclusion.show(:ascii)}"
     }
+  }
+}
+
+// Whether a formula is true when just these letters are.
+pub fn value(formula: Formula, truths: [Str]) -> Bool {
+  match formula {
+    :letter(name) => truths.has(name)
+    :falsum => false
+    :negation(inner) => not value(inner.value, truths)
+    :binary(:conjunction, a, b) => value(a.value, truths) and value(b.value, truths)
+    :binary(:disjunction, a, b) => value(a.value, truths) or value(b.value, truths)
+    :binary(:implication, a, b) => not value(a.value, truths) or value(b.value, truths)
   }
 }

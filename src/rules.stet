@@ -2,14 +2,22 @@
 import ./figure { Figure }
 import ./formula { Formula }
 import ./notation
-import ./page { Statement }
+import ./page { Span, Statement }
+import ./truth { Soundness }
 
-// Several rules may have one name, and a step can then follow any of them.
-pub data Rule { name: Text, premises: List<Premise>, conclusion: Formula }
+// Several rules may have one name, and a step can then follow any of them. `span` is its bar's.
+pub type Rule {
+  pub readonly name: Text,
+  pub readonly span: Span,
+  pub readonly premises: List<Premise>,
+  pub readonly conclusion: Formula,
+  pub readonly soundness: Soundness,
+}
 
 // `closable` has the patterns of the assumptions that a step may close above this premise.
 pub data Premise { pattern: Formula, closable: List<Formula> }
 
+// Returns the rules in the order of their bars, by line and then by column.
 pub fn read_rules(text: Str) -> List<Rule> {
   figure.read_figures(text).map(drawn => read_rule(drawn))
 }
@@ -23,11 +31,10 @@ fn read_rule(drawn: Figure) -> Rule {
     fail span.problem("a rule's name can't have a ^, which starts a label in a proof")
   }
 
-  Rule {
-    name,
-    premises: stack.premises.map(premise => read_premise(premise)),
-    conclusion: read_pattern(drawn.statement),
-  }
+  premises = stack.premises.map(premise => read_premise(premise))
+  conclusion = read_pattern(drawn.statement)
+  soundness = truth.soundness_of(premises, conclusion)
+  Rule { name, span, premises, conclusion, soundness }
 }
 
 fn read_premise(drawn: Figure) -> Premise {

@@ -1,7 +1,7 @@
 // The proofs start from trees and rules that have been read. These tests start from text, and end
 // with what's printed.
 import random
-import ./helpers { outline }
+import ./helpers { outline, value }
 import ./notation { parse }
 import ./page { Problem }
 import ./report
@@ -9,17 +9,6 @@ import ./rules { read_rules }
 
 const classical: Str = embed "../examples/classical.rules"
 const sample: Str = embed "../examples/distribute.proof"
-
-fn value(formula: Formula, truths: [Str]) -> Bool {
-  match formula {
-    :letter(name) => truths.has(name)
-    :falsum => false
-    :negation(inner) => not value(inner.value, truths)
-    :binary(:conjunction, a, b) => value(a.value, truths) and value(b.value, truths)
-    :binary(:disjunction, a, b) => value(a.value, truths) or value(b.value, truths)
-    :binary(:implication, a, b) => not value(a.value, truths) or value(b.value, truths)
-  }
-}
 
 test "the sample rules are sound" {
   truths: List<Str> = [each("A", ""), each("B", ""), each("C", "")]
