@@ -7,7 +7,8 @@ import ./steps { Objection, is_allowed }
 pub data Fault { span: Span, rule: Text, objection: Objection }
 
 // The open assumptions run from left to right, and each fault comes after those above it.
-pub data Verdict { open: List<Assumption>, faults: List<Fault> }
+// `relied_on` has the index of each rule that a step relies on, in no order, and may repeat one.
+pub data Verdict { open: List<Assumption>, faults: List<Fault>, relied_on: List<Size> }
 
 // A step closes the assumptions above it that have its labels, unless it's faulty.
 pub spec fn open_in(tree: Proof, rules: [Rule]) -> [Assumption] {
@@ -35,27 +36,31 @@ pub fn check(tree: Proof, rules: [Rule]) -> Verdict {
   claim result.faults.map(fault => fault.span) == faulty_in(tree, rules)
 
   step = match tree {
-    :assumption(assumption) => return Verdict { open: [assumption], faults: [] }
+    :assumption(assumption) => return Verdict { open: [assumption], faults: [], relied_on: [] }
     :step(step) => step
   }
 
-  var open = List<List<Assumption>>(), faults = List<Fault>()
+  var open = List<List<Assumption>>(), faults = List<Fault>(), relied_on = List<Size>()
   for done, premise in step.premises {
     invariant open == step.premises[..done].map(each => open_in(each, rules))
 
     verdict = check(premise, rules)
     open.push(take verdict.open)
     faults.append(take verdict.faults)
+    relied_on.append(take verdict.relied_on)
   }
 
-  objection = steps.objection(step, open, rules)
+  ruling = steps.ruling(step, open, rules)
   var above = flatten(open)
-  match take objection {
-    some(reason) => faults.push(Fault { span: step.span, rule: step.rule, objection: reason })
-    none => above.retain(assumption => not steps.names(step, assumption))
+  match take ruling {
+    :faulty(objection) => faults.push(Fault { span: step.span, rule: step.rule, objection })
+    :allowed(relies_on) => {
+      above.retain(assumption => not steps.names(step, assumption))
+      if relies_on is some(index) { relied_on.push_unique(index) }
+    }
   }
 
-  Verdict { open: above, faults }
+  Verdict { open: above, faults, relied_on }
 }
 
 fn flatten(take lists: List<List<Assumption>>) -> List<Assumption> {

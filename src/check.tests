@@ -87,3 +87,22 @@ test "a placeholder that's only in closed assumptions stands for one formula in 
     cases,
   ) == if split == "[~P]^1" { "faulty() open()" } else { "faulty(4) open(P:1 ~Q:1)" }
 }
+
+test "a proof relies on the rules of all its branches, but not on those of its faulty steps" {
+  rules = read_rules(
+    ["A      A      A  B    A", "--- a  --- b  ---- c  --- d", "B      B      C       B"].join("\n")
+  )
+  [tree] = proofs.read_proofs(
+    [
+      "P", "--- d", "Q @far", "",
+      "Q @far   P",
+      "--- b^1  --- a",
+      "R        S",
+      "---------- c",
+      "T",
+    ].join("\n")
+  ) else panic("it's one proof")
+  verdict = check(tree, rules)
+  expect verdict.faults.size == 1
+  expect verdict.relied_on.sorted().map(index => rules[index].name) == ["a", "c", "d"]
+}

@@ -1,9 +1,12 @@
-// Decides whether the rules allow one step.
+// Decides whether the rules allow one step, and whether a sound one does.
 //
 // Here `open` has a list for each of the step's premises, of the assumptions that it rests on.
 import ./matching { Bindings, Demand, Mismatch, fits, meets_all }
 import ./proofs { Assumption, Step }
 import ./rules { Rule }
+
+// A step that no sound rule allows relies on the first rule that does, which is given by its index.
+pub type Ruling = allowed(relies_on: Size?) | faulty(Objection)
 
 pub type Objection =
   | unknown_rule
@@ -53,19 +56,35 @@ pub spec fn is_allowed(step: Step, open: [List<Assumption>], rules: [Rule]) -> B
     }
 }
 
-pub fn objection(step: Step, open: [List<Assumption>], rules: [Rule]) -> Objection? {
+pub fn ruling(step: Step, open: [List<Assumption>], rules: [Rule]) -> Ruling {
   proved require open.size == step.premises.size
-  claim (result is none) == is_allowed(step, open, rules)
+  claim (result is :allowed(_)) == is_allowed(step, open, rules)
 
   var misfits = List<Misfit>()
-  for rule in rules {
+  for index, rule in rules {
     if rule.name != step.rule { continue }
-    reason = misfit(step, open, rule)
-      else return idle_label(step, open).map(label => Objection.idle_label(label))
-    misfits.push(Misfit { rule, reason })
+    if misfit(step, open, rule) is some(reason) {
+      misfits.push(Misfit { rule, reason })
+      continue
+    }
+
+    if idle_label(step, open) is some(label) { return :faulty(:idle_label(label)) }
+    if rule.soundness is :sound or fits_a_sound_rule(step, open, rules[index + 1..]) {
+      return :allowed(none)
+    }
+
+    return :allowed(index)
   }
 
-  if misfits.is_empty() { :unknown_rule } else { :misfits(misfits) }
+  :faulty(if misfits.is_empty() { :unknown_rule } else { :misfits(misfits) })
+}
+
+fn fits_a_sound_rule(step: Step, open: [List<Assumption>], rules: [Rule]) -> Bool {
+  proved require open.size == step.premises.size
+
+  rules.any(
+    rule => rule.soundness is :sound and rule.name == step.rule and misfit(step, open, rule) is none
+  )
 }
 
 pub fn names(step: Step, assumption: Assumption) -> Bool {

@@ -5,7 +5,7 @@ import ./rules { read_rules }
 const classical: Str = embed "../examples/classical.rules"
 
 // Judges a step whose premises are all assumptions.
-fn judge(premises: Str, edge: Str, conclusion: Str, rules: Str = classical) -> Objection? {
+fn rule_on(premises: Str, edge: Str, conclusion: Str, rules: Str) -> Ruling {
   [:step(step)] = proofs.read_proofs("{premises}\n{"-".repeat(40)} {edge}\n{conclusion}")
     else panic("it's one step")
   open = step.premises.map(premise => {
@@ -13,7 +13,11 @@ fn judge(premises: Str, edge: Str, conclusion: Str, rules: Str = classical) -> O
     List.filled(1, assumption)
   })
 
-  objection(step, open, read_rules(rules))
+  ruling(step, open, read_rules(rules))
+}
+
+fn judge(premises: Str, edge: Str, conclusion: Str, rules: Str = classical) -> Objection? {
+  if rule_on(premises, edge, conclusion, rules) is :faulty(objection) { objection } else { none }
 }
 
 test "a step can follow any rule that has its name, and no other" {
@@ -54,4 +58,34 @@ test "a placeholder that's only in assumptions still stands for one formula" {
   cases = ["[A]  [~A]", " :    :", " C    C", "-------- cases", " C"].join("\n")
   expect judge("[P]^1  P", "cases^1", "P", cases) is none
   expect judge("[~P]^1  [~P]^1", "cases^1", "~P", cases) is some(:misfits(_))
+}
+
+// Each of these allows a step from P & Q to P.
+const sound = "A & B\n--- x\nA"
+const unsound = "A & B\n--- x\nC"
+const untried = "[C, D, E, F, G, H, I, J, K, L, M, N, O, P, Q]\n:\nA & B\n--- x\nA"
+
+fn under(rules: [Str]) -> Ruling { rule_on("P & Q", "x", "P", rules.join("\n\n")) }
+
+test "a step that a sound rule allows relies on nothing, wherever that rule is" {
+  other = each(unsound, untried)
+  expect under([sound, other]) == :allowed(none)
+  expect under([other, other, sound]) == :allowed(none)
+}
+
+test "any other step relies on the first rule that allows it, whether unsound or untried" {
+  sound_misfit = "A & B\n--- x\nB"
+  unsound_misfit = "A | B\n--- x\nA"
+  other_name = sound.replace("x", "y")
+  first = each(unsound, untried)
+  second = each(unsound, untried)
+  expect under([sound_misfit, unsound_misfit, other_name, first, second, sound_misfit, other_name])
+    == :allowed(3)
+}
+
+test "a sound rule has to allow what the step closes, too" {
+  rules = "[B]\n:\nA\n--- x\nA\n\nA\n--- x\nA"
+  expect rule_on("[P]^1", "x", "P", rules) == :allowed(none)
+  expect rule_on("[P]^1", "x^1", "P", rules) == :allowed(0)
+  expect rule_on("[P]^1", "x^2", "P", rules) == :faulty(:idle_label("2"))
 }
