@@ -7,6 +7,7 @@ import ./notation
 import ./redraw { Marks, Pen }
 import ./rules { Rule }
 import ./steps { Part, Reason }
+import ./truth
 
 pub data Report { text: Text, has_faults: Bool }
 
@@ -88,8 +89,9 @@ fn check_one(tree: Proof, number: Int, rules: [Rule], style: Style, edit pen: Pe
   heading = "Proof {number}, which ends on line {last.span.line + 1}"
   drawing = pen.redraw(tree, marks_of(verdict))
   remarks = describe(verdict, style).join("\n# ")
+  ending = "{warnings(verdict, rules)}\n# {outcome(tree, verdict, style)}\n"
   Report {
-    text: "# {heading}\n\n{drawing}\n# {remarks}\n# {outcome(tree, verdict, style)}\n",
+    text: "# {heading}\n\n{drawing}\n# {remarks}{ending}",
     has_faults: not verdict.faults.is_empty(),
   }
 }
@@ -122,6 +124,26 @@ fn describe(verdict: Verdict, style: Style) -> List<Text> {
   }
 
   lines
+}
+
+// Gives a comment for each rule that's relied on, in the rules' order, each after a line break.
+fn warnings(verdict: Verdict, rules: [Rule]) -> Text {
+  indexes = Set.of(verdict.relied_on).keys().sorted()
+  indexes.map(index => "\n# Warning: {warning(rules[index])}").join("")
+}
+
+fn warning(rule: Rule) -> Text {
+  trouble: Text = match rule.soundness {
+    :sound => panic("no step relies on a sound rule")
+    :untried => "has over {truth.max_placeholders} placeholders, so it wasn't tried"
+    :unsound(row) if row.placeholders.is_empty() => "is unsound: it always fails"
+    :unsound(row) => {
+      values = row.placeholders.map(name => "{name} = {row.truths.has(name)}")
+      "is unsound: it fails when {values.join(", ")}"
+    }
+  }
+
+  "{rule.name}, at {place(rule.span)} in the rules, {trouble}."
 }
 
 fn outcome(tree: Proof, verdict: Verdict, style: Style) -> Text {

@@ -84,9 +84,20 @@ const lenient = """
    B        B        B
   """
 
+const lenient_warnings = [
+  "# Warning: ok, at 4:1 in the rules, is unsound: it fails when A = true, B = false.",
+  "# Warning: ok, at 4:10 in the rules, is unsound: it fails when A = true, B = false, C = true.",
+  "# Warning: shut, at 4:19 in the rules, is unsound: it fails when A = false, B = false, C = false.",
+]
+
 // Types a file one step at a time, each as a branch of its own, and notes what should be said of
 // it.
-type Typist { rng: random.Rng, lines: List<Text> = [], faulty_lines: List<Int> = [] }
+type Typist {
+  rng: random.Rng,
+  lines: List<Text> = [],
+  faulty_lines: List<Int> = [],
+  rules_used: Set<Int> = Set(),
+}
 
 data Leaf { letter: Text, has_label: Bool, line: Int = 0, column: Int = 0 }
 
@@ -119,7 +130,10 @@ fn Typist.step(edit self, conclusion: Str, tag: Str, depth: Int) -> List<Leaf> {
   edge = ["ok", "ok", "ok", "ok", "ok", "shut^1", "shut^1", "guess"][@rng.below(8)]
   if edge == "shut^1" and count == 1 and open.any(leaf => leaf.has_label) {
     open.retain(leaf => not leaf.has_label)
-  } else if edge != "ok" {
+    @rules_used.add(2)
+  } else if edge == "ok" {
+    @rules_used.add(count - 1)
+  } else {
     @faulty_lines.push(@lines.size + 2)
   }
 
@@ -144,6 +158,11 @@ fn Typist.whole_proof(edit self, number: Int) -> List<Text> {
     given.push_unique(" {leaf.letter}")
   }
 
+  used = replace(edit @rules_used, Set())
+  for index, line in lenient_warnings {
+    if used.has(index) { wanted.push(line) }
+  }
+
   wanted.push(match faulty.size {
     0 => "# Proved:{given.join(",")} |- C{number}"
     1 => "# Not proved: 1 faulty step."
@@ -153,7 +172,7 @@ fn Typist.whole_proof(edit self, number: Int) -> List<Text> {
   wanted
 }
 
-test "each proof's faults and open assumptions are listed where they were typed" (
+test "each proof's faults and open assumptions are listed where they were typed, and then its warnings" (
   seed: u64,
   width: u8,
 ) {
