@@ -67,6 +67,16 @@ fn any_attempt(edit rng: random.Rng, accepted: [Typed], edit tags: Int) -> Typed
   Typed { text: "{branches}{premises}\n{bar}\n{conclusion}", conclusion }
 }
 
+fn read_sequent(text: Str) -> (List<Formula>, Formula) {
+  (given, some(conclusion)) = text.trim().cut_text("|- ") else panic("it's a sequent")
+  (given.split(',').filter(part => not part.is_blank()).map(part => parse(part)), parse(conclusion))
+}
+
+fn is_valid(assumptions: [Formula], conclusion: Formula) -> Bool {
+  rows: List<List<Str>> = [[], ["P"], ["Q"], ["P", "Q"]]
+  rows.all(truths => value(conclusion, truths) or not assumptions.all(each => value(each, truths)))
+}
+
 test "whatever is printed as proved agrees with the truth tables" {
   rules = read_rules(classical)
   var rng = random.new(1), accepted = List<Typed>(), tags = 0, closing = 0
@@ -75,21 +85,65 @@ test "whatever is printed as proved agrees with the truth tables" {
     checked = report.check_all(attempt.text, rules, 80)
     (_, proved) = checked.text.cut_text("# Proved:")
     expect checked.has_faults == (proved is none)
-    (given, some(conclusion)) =
-      (proved else continue).trim().cut_text("|- ") else panic("it's a sequent")
-    expect parse(conclusion) == parse(attempt.conclusion)
-    assumptions = given.split(',').filter(part => not part.is_blank()).map(part => parse(part))
-    rows: List<List<Str>> = [[], ["P"], ["Q"], ["P", "Q"]]
-    for truths in rows {
-      expect value(parse(conclusion), truths)
-        or not assumptions.all(formula => value(formula, truths))
-    }
-
+    expect not checked.text.contains("Warning")
+    (assumptions, conclusion) = read_sequent(proved else continue)
+    expect conclusion == parse(attempt.conclusion)
+    expect is_valid(assumptions, conclusion)
     if attempt.text.lines().last_items(2)[0].contains("^") { closing += 1 }
     accepted.push(attempt)
   }
 
   expect accepted.size > 200 and closing > 10
+}
+
+// The sample rules, with about one in eight of their placeholders mistyped.
+fn with_slips(edit rng: random.Rng) -> Text {
+  var text = ""
+  for c in classical.replace("RAA", "raa").chars {
+    is_slip = c is 'A'..='C' and rng.below(8) == 0
+    text.push_char(if is_slip { Char("ABCD"[rng.below(4)]) } else { c })
+  }
+
+  text.replace("raa", "RAA")
+}
+
+// Reads a warning as the student would, and tries its row on the rule at its place.
+fn shows_a_failure(warning: Str, rules: [Rule]) -> Bool {
+  (named, some(row)) =
+    warning.cut_text(" in the rules, is unsound: it fails when ") else return false
+  rule = rules.first_where(
+    each => named == "# Warning: {each.name}, at {each.span.line}:{each.span.start}"
+  ) else return false
+  truths = row.trim_suffix(".").split(',').filter_map(part => part.trim().strip_suffix(" = true"))
+  not value(rule.conclusion, truths)
+    and rule.premises.all(
+      premise => value(premise.pattern, truths)
+        or premise.closable.any(each => not value(each, truths))
+    )
+}
+
+test "with slips in the rules, each false result has a warning, and each warning is true" {
+  var rng = random.new(1), false_results = 0, unwarned = 0
+  for _ in 0..20 {
+    rules = read_rules(with_slips(edit rng))
+    var accepted = List<Typed>(), tags = 0
+    for _ in 0..1500 {
+      attempt = any_attempt(edit rng, accepted, edit tags)
+      printed = report.check_all(attempt.text, rules, 80).text
+      warnings = printed.lines().filter(line => line.starts_with("# Warning"))
+      expect warnings.all(warning => shows_a_failure(warning, rules))
+      (assumptions, conclusion) = read_sequent(printed.cut_text("# Proved:").1 else continue)
+      if not is_valid(assumptions, conclusion) {
+        expect not warnings.is_empty()
+        false_results += 1
+      }
+
+      if warnings.is_empty() { unwarned += 1 }
+      accepted.push(attempt)
+    }
+  }
+
+  expect false_results > 100 and unwarned > 100
 }
 
 const damage = [
