@@ -3,14 +3,15 @@
 set -eu
 
 examples=$(dirname "$0")/../examples
+rules=$examples/classical.rules
 
-# Checks a file against the sample rules, saves the output in `out`, and checks the exit code.
+# Checks a file against $rules, saves the output in `out`, and checks the exit code.
 # No run needs more than a second or so, and one that takes 20 s of processor time is killed.
 check() {
   expected_code=$1
   shift
   code=0
-  (ulimit -t 20; exec "$PROGRAM" "$examples/classical.rules" "$@") > out 2> err || code=$?
+  (ulimit -t 20; exec "$PROGRAM" "$rules" "$@") > out 2> err || code=$?
   if [ "$code" != "$expected_code" ]; then
     echo "$*: expected exit code $expected_code, but got $code: $(cat err)"
     exit 1
@@ -84,3 +85,22 @@ for height in 1 '1 + int(i / 1000)' '3 - int(i / 1000)' '1 + i % 3'; do
   steps=$(if [ "$height" = 1 ]; then echo 3,001; else echo 6,001; fi)
   expect_last_line "# Not proved: $steps faulty steps."
 done
+
+# Two long rules of 16 placeholders. The first is sound, and the second only fails on its last row.
+# Trying them again for each step or proof would take many minutes.
+rules=large.rules
+awk 'BEGIN {
+  for (i = 0; i < 1000; i++) rest = rest "&B&C&D&E&F&G&H&I&J&K&L&M&N&O&P"
+  print "[A | ~(A" rest ") | ~A]\n:\nA\n--- keep\nA\n"
+  print "[~(A" rest ")]\n:\n_|_\n--- flip\n~A"
+}' > "$rules"
+
+awk 'BEGIN { print "P"; for (i = 0; i < 10000; i++) print "--- keep\nP" }' > chain
+check 0 chain
+expect_last_line '# Proved: P |- P'
+[ "$(grep -c Warning out)" = 0 ]
+
+awk 'BEGIN { for (i = 0; i < 10000; i++) print "_|_\n--- flip\n~P\n--- keep\n~P\n" }' > many
+check 0 many
+[ "$(grep -c '^# Warning: flip, at 10:1 .* A = true, .* P = true[.]$' out)" = 10000 ]
+[ "$(grep -c ' = false' out)" = 0 ]
