@@ -5,6 +5,7 @@ import ./matching { Bindings, fits }
 import ./proofs { Assumption, Proof }
 import ./rules { Rule }
 import ./steps { is_allowed, is_instance }
+import ./truth { holds, is_true }
 
 // The assumption is in the proof, and no step on the way down from it has its label.
 spec fn has_no_closer(wanted: Assumption, tree: Proof) -> Bool {
@@ -23,32 +24,9 @@ pub proof fn only_its_own_branch_closes(assumption: Assumption, tree: Proof, rul
   stays_open(assumption, tree, rules)
 }
 
-// The usual truth tables, where `truths` lists the letters that are true.
-spec fn is_true(formula: Formula, truths: [Text]) -> Bool {
-  match formula {
-    :letter(name) => truths.has(name)
-    :falsum => false
-    :negation(inner) => not is_true(inner.value, truths)
-    :binary(:conjunction, left, right) =>
-      is_true(left.value, truths) and is_true(right.value, truths)
-    :binary(:disjunction, left, right) =>
-      is_true(left.value, truths) or is_true(right.value, truths)
-    :binary(:implication, left, right) =>
-      not is_true(left.value, truths) or is_true(right.value, truths)
-  }
-}
-
-// The conclusion is true if each premise is true wherever its closable assumptions are.
-spec fn holds(rule: Rule, truths: [Text]) -> Bool {
-  is_true(rule.conclusion, truths) or any premise in rule.premises {
-    not is_true(premise.pattern, truths)
-      and every pattern in premise.closable { is_true(pattern, truths) }
-  }
-}
-
 spec fn are_sound(rules: [Rule]) -> Bool {
   every rule in rules {
-    every truths: List<Text> { holds(rule, truths) }
+    every truths: List<Text> { holds(rule.premises, rule.conclusion, truths) }
   }
 }
 
@@ -105,7 +83,7 @@ proof fn tree_keeps_truth(tree: Proof, rules: [Rule], truths: [Text]) {
       }
     } by {
       placeholders = true_placeholders(bindings, truths)
-      prove holds(rule, placeholders)
+      prove holds(rule.premises, rule.conclusion, placeholders)
       prove every formula: Formula {
         every pattern: Formula {
           if fits(formula, pattern, bindings) {

@@ -5,6 +5,8 @@
 import ./formula { Formula }
 import ./rules { Premise }
 
+part lemmas/truth
+
 pub const max_placeholders = 16
 
 // An unsound rule comes with the first row that it fails on.
@@ -13,16 +15,99 @@ pub type Soundness = sound | unsound(Row) | untried
 // All of a rule's placeholders, sorted by code point, and those of them that are true.
 pub data Row { placeholders: List<Text>, truths: List<Text> }
 
+// The usual truth tables, where `truths` lists the letters that are true.
+pub spec fn is_true(formula: Formula, truths: [Text]) -> Bool {
+  match formula {
+    :letter(name) => truths.has(name)
+    :falsum => false
+    :negation(inner) => not is_true(inner.value, truths)
+    :binary(:conjunction, left, right) =>
+      is_true(left.value, truths) and is_true(right.value, truths)
+    :binary(:disjunction, left, right) =>
+      is_true(left.value, truths) or is_true(right.value, truths)
+    :binary(:implication, left, right) =>
+      not is_true(left.value, truths) or is_true(right.value, truths)
+  }
+}
+
+// The conclusion is true if each premise is true wherever its closable assumptions are.
+pub spec fn holds(premises: [Premise], conclusion: Formula, truths: [Text]) -> Bool {
+  is_true(conclusion, truths) or any premise in premises {
+    not is_true(premise.pattern, truths)
+      and every pattern in premise.closable { is_true(pattern, truths) }
+  }
+}
+
+spec fn has_letter(formula: Formula, name: Text) -> Bool {
+  match formula {
+    :letter(letter) => letter == name
+    :falsum => false
+    :negation(inner) => has_letter(inner.value, name)
+    :binary(_, left, right) => has_letter(left.value, name) or has_letter(right.value, name)
+  }
+}
+
+spec fn is_placeholder(name: Text, premises: [Premise], conclusion: Formula) -> Bool {
+  has_letter(conclusion, name) or any premise in premises {
+    has_letter(premise.pattern, name)
+      or any pattern in premise.closable { has_letter(pattern, name) }
+  }
+}
+
+// The names are the rule's placeholders, each of them once.
+spec fn are_placeholders(names: [Text], premises: [Premise], conclusion: Formula) -> Bool {
+  (every name: Text {
+    names.has(name) == is_placeholder(name, premises, conclusion)
+  })
+    and every i in 0..names.size {
+      every j in 0..i { names[j] != names[i] }
+    }
+}
+
+pub spec fn Soundness.is_right_for(self, premises: [Premise], conclusion: Formula) -> Bool {
+  opaque
+
+  match self {
+    :sound => every truths: List<Text> { holds(premises, conclusion, truths) }
+    :unsound(row) => not holds(premises, conclusion, row.truths)
+      and are_placeholders(row.placeholders, premises, conclusion)
+    :untried => true
+  }
+}
+
 pub fn soundness_of(premises: [Premise], conclusion: Formula) -> Soundness {
+  claim result.is_right_for(premises, conclusion)
+  claim any names: List<Text> {
+    are_placeholders(names, premises, conclusion) and (result is :untried) == (names.size > 16)
+  }
+
   names = placeholders_of(premises, conclusion)
   if names.size > max_placeholders { return :untried }
 
   // A table of under 64 rows repeats to fill its block.
   for block in 0..(1 << names.size).ceil_div(64) {
+    invariant every truths: List<Text> {
+      row_number(truths, names) >= 64 * block or holds(premises, conclusion, truths)
+    }
+
     failing = failing_rows(premises, conclusion, names, block)
-    if failing == 0 { continue }
+    if failing == 0 {
+      prove every truths: List<Text> {
+        row_number(truths, names) / 64 != block or holds(premises, conclusion, truths)
+      } by {
+        spec lane = row_number(truths, names) % 64
+        prove not has_bit(failing, lane)
+        prove row_number(truths, names) / 64 != block or is_row(64 * block + lane, truths, names)
+      }
+
+      continue
+    }
+
     first = failing.trailing_zeros()
     truths = names.filter(name => has_bit(column(name, names, block), first))
+    prove has_bit(failing, first)
+    prove is_row(64 * block + first, truths, names)
+    prove not holds(premises, conclusion, truths)
     return :unsound(Row { placeholders: names, truths })
   }
 
@@ -30,17 +115,35 @@ pub fn soundness_of(premises: [Premise], conclusion: Formula) -> Soundness {
 }
 
 fn placeholders_of(premises: [Premise], conclusion: Formula) -> List<Text> {
+  claim are_placeholders(result, premises, conclusion)
+
   var names = Set<Text>()
   add_letters(edit names, conclusion)
-  for premise in premises {
+  for done, premise in premises {
+    invariant every name: Text {
+      names.has(name) == is_placeholder(name, premises[..done], conclusion)
+    }
+
     add_letters(edit names, premise.pattern)
-    for pattern in premise.closable { add_letters(edit names, pattern) }
+    spec before = names
+    for added, pattern in premise.closable {
+      invariant every name: Text {
+        names.has(name)
+          == (before.has(name) or any each in premise.closable[..added] { has_letter(each, name) })
+      }
+
+      add_letters(edit names, pattern)
+    }
   }
 
   names.keys().sorted()
 }
 
 fn add_letters(edit names: Set<Text>, formula: Formula) {
+  claim every name: Text {
+    names.has(name) == ((old names).has(name) or has_letter(formula, name))
+  }
+
   match formula {
     :letter(name) => names.add(name)
     :falsum => {}
@@ -53,17 +156,56 @@ fn add_letters(edit names: Set<Text>, formula: Formula) {
 }
 
 fn failing_rows(premises: [Premise], conclusion: Formula, names: [Text], block: Size) -> u64 {
+  claim every lane in 0..64 {
+    every truths: List<Text> {
+      if is_row(64 * block + lane, truths, names) {
+        has_bit(result, lane) != holds(premises, conclusion, truths)
+      }
+    }
+  }
+
   var failing = ~true_rows(conclusion, names, block)
-  for premise in premises {
-    var granted = true_rows(premise.pattern, names, block)
-    for pattern in premise.closable { granted |= ~true_rows(pattern, names, block) }
-    failing &= granted
+  for done, premise in premises {
+    invariant every lane in 0..64 {
+      every truths: List<Text> {
+        if is_row(64 * block + lane, truths, names) {
+          has_bit(failing, lane) != holds(premises[..done], conclusion, truths)
+        }
+      }
+    }
+
+    failing &= granted_rows(premise, names, block)
   }
 
   failing
 }
 
+// The rows on which a premise is true, or has a false formula in its brackets.
+fn granted_rows(premise: Premise, names: [Text], block: Size) -> u64 {
+  claim every lane in 0..64 {
+    every truths: List<Text> {
+      if is_row(64 * block + lane, truths, names) {
+        has_bit(result, lane)
+          == (is_true(premise.pattern, truths)
+            or any pattern in premise.closable { not is_true(pattern, truths) })
+      }
+    }
+  }
+
+  var granted = true_rows(premise.pattern, names, block)
+  for pattern in premise.closable { granted |= ~true_rows(pattern, names, block) }
+  granted
+}
+
 fn true_rows(formula: Formula, names: [Text], block: Size) -> u64 {
+  claim every lane in 0..64 {
+    every truths: List<Text> {
+      if is_row(64 * block + lane, truths, names) {
+        has_bit(result, lane) == is_true(formula, truths)
+      }
+    }
+  }
+
   match formula {
     :letter(name) => column(name, names, block)
     :falsum => 0
@@ -82,8 +224,18 @@ fn true_rows(formula: Formula, names: [Text], block: Size) -> u64 {
 
 // The rows of a block on which a placeholder is true. The last placeholder changes fastest.
 fn column(name: Text, names: [Text], block: Size) -> u64 {
+  claim names.find(name) is some(at) and every lane in 0..64 {
+    has_bit(result, lane) == is_one(64 * block + lane, names.size - 1 - at)
+  }
+
   index = names.find(name) else panic("every placeholder is listed")
-  digit = names.size - 1 - index
+  digit_rows(names.size - 1 - index, block)
+}
+
+// The rows of a block whose numbers have a 1 at this binary digit.
+fn digit_rows(digit: Size, block: Size) -> u64 {
+  claim every lane in 0..64 { has_bit(result, lane) == is_one(64 * block + lane, digit) }
+
   match digit {
     0 => 0xaaaa_aaaa_aaaa_aaaa
     1 => 0xcccc_cccc_cccc_cccc
