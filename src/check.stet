@@ -2,7 +2,7 @@
 import ./proofs { Assumption, Proof, Step }
 import ./page { Span }
 import ./rules { Rule }
-import ./steps { Objection, is_allowed }
+import ./steps { Objection, is_allowed, reliance }
 
 pub data Fault { span: Span, rule: Text, objection: Objection }
 
@@ -31,9 +31,21 @@ pub spec fn faulty_in(tree: Proof, rules: [Rule]) -> [Span] {
   if is_allowed(step, open, rules) { above } else { above + [step.span] }
 }
 
+// Some step of the proof relies on the rule that has this index.
+pub spec fn relies_on(tree: Proof, rules: [Rule], index: Int) -> Bool {
+  :step(step) = tree else return false
+  open = step.premises.map(premise => open_in(premise, rules))
+  reliance(step, open, rules) == index
+    or any premise in step.premises { relies_on(premise, rules, index) }
+}
+
 pub fn check(tree: Proof, rules: [Rule]) -> Verdict {
   claim result.open == open_in(tree, rules)
   claim result.faults.map(fault => fault.span) == faulty_in(tree, rules)
+  claim every index in result.relied_on { index < rules.size }
+  claim every index in 0..rules.size {
+    result.relied_on.has(index) == relies_on(tree, rules, index)
+  }
 
   step = match tree {
     :assumption(assumption) => return Verdict { open: [assumption], faults: [], relied_on: [] }
@@ -43,6 +55,9 @@ pub fn check(tree: Proof, rules: [Rule]) -> Verdict {
   var open = List<List<Assumption>>(), faults = List<Fault>(), relied_on = List<Size>()
   for done, premise in step.premises {
     invariant open == step.premises[..done].map(each => open_in(each, rules))
+    invariant every index in 0..rules.size {
+      relied_on.has(index) == any each in step.premises[..done] { relies_on(each, rules, index) }
+    }
 
     verdict = check(premise, rules)
     open.push(take verdict.open)
@@ -54,9 +69,9 @@ pub fn check(tree: Proof, rules: [Rule]) -> Verdict {
   var above = flatten(open)
   match take ruling {
     :faulty(objection) => faults.push(Fault { span: step.span, rule: step.rule, objection })
-    :allowed(relies_on) => {
+    :allowed(doubtful) => {
       above.retain(assumption => not steps.names(step, assumption))
-      if relies_on is some(index) { relied_on.push_unique(index) }
+      if doubtful is some(index) { relied_on.push_unique(index) }
     }
   }
 

@@ -1,10 +1,10 @@
 // What must never happen, stated without looking at how steps are matched. None of this runs.
-import ./check { check, faulty_in, open_in }
+import ./check { check, faulty_in, open_in, relies_on }
 import ./formula { Formula }
 import ./matching { Bindings, fits }
 import ./proofs { Assumption, Proof }
 import ./rules { Rule }
-import ./steps { is_allowed, is_instance }
+import ./steps { allows, is_allowed, is_instance }
 import ./truth { holds, is_true }
 
 // The assumption is in the proof, and no step on the way down from it has its label.
@@ -24,10 +24,16 @@ pub proof fn only_its_own_branch_closes(assumption: Assumption, tree: Proof, rul
   stays_open(assumption, tree, rules)
 }
 
+spec fn is_sound(rule: Rule) -> Bool {
+  every truths: List<Text> { holds(rule.premises, rule.conclusion, truths) }
+}
+
 spec fn are_sound(rules: [Rule]) -> Bool {
-  every rule in rules {
-    every truths: List<Text> { holds(rule.premises, rule.conclusion, truths) }
-  }
+  every rule in rules { is_sound(rule) }
+}
+
+spec fn relies_on_nothing(tree: Proof, rules: [Rule]) -> Bool {
+  every index in 0..rules.size { not relies_on(tree, rules, index) }
 }
 
 // With sound rules, a proof that has no faults never leads from true assumptions to a false
@@ -40,7 +46,16 @@ pub proof fn what_is_proved_follows(tree: Proof, rules: [Rule], truths: [Text]) 
   tree_keeps_truth(tree, rules, truths)
 }
 
-// The rest of this file is the two proofs, each by induction on the tree.
+// Whatever the rules are, nor does one that has no faults and no rule to be warned of.
+pub proof fn what_is_not_warned_of_follows(tree: Proof, rules: [Rule], truths: [Text]) {
+  require check(tree, rules).faults.is_empty(), check(tree, rules).relied_on.is_empty()
+  require every assumption in check(tree, rules).open { is_true(assumption.formula, truths) }
+  claim is_true(tree.formula(), truths)
+
+  tree_keeps_truth(tree, rules, truths)
+}
+
+// The rest of this file proves those, by induction on the tree.
 
 proof fn stays_open(assumption: Assumption, tree: Proof, rules: [Rule]) {
   claim if has_no_closer(assumption, tree) { open_in(tree, rules).has(assumption) }
@@ -60,12 +75,24 @@ spec fn follows(tree: Proof, open: [Assumption], truths: [Text]) -> Bool {
 }
 
 proof fn tree_keeps_truth(tree: Proof, rules: [Rule], truths: [Text]) {
-  require are_sound(rules), faulty_in(tree, rules).size == 0
+  require are_sound(rules) or relies_on_nothing(tree, rules)
+  require faulty_in(tree, rules).size == 0
   claim follows(tree, open_in(tree, rules), truths)
 
   if tree is :step(step) {
     open = step.premises.map(premise => open_in(premise, rules))
     prove is_allowed(step, open, rules)
+    prove any rule in rules { is_sound(rule) and allows(rule, step, open) } by {
+      prove every rule in rules {
+        if rule.soundness is :sound { is_sound(rule) }
+      }
+
+      prove if steps.reliance(step, open, rules) is some(index) {
+        0 <= index < rules.size and relies_on(tree, rules, index)
+      }
+    }
+
+    prove every premise in step.premises { are_sound(rules) or relies_on_nothing(premise, rules) }
     prove every premise in step.premises { faulty_in(premise, rules).size == 0 }
     prove every premise in step.premises { follows(premise, open_in(premise, rules), truths) } by {
       tree_keeps_truth(premise, rules, truths)
@@ -79,7 +106,9 @@ proof fn tree_keeps_truth(tree: Proof, rules: [Rule], truths: [Text]) {
 
     prove every rule in rules {
       every bindings: Bindings {
-        if is_instance(step, open, rule, bindings) { follows(tree, open_in(tree, rules), truths) }
+        if is_sound(rule) and is_instance(step, open, rule, bindings) {
+          follows(tree, open_in(tree, rules), truths)
+        }
       }
     } by {
       placeholders = true_placeholders(bindings, truths)

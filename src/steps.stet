@@ -50,15 +50,24 @@ pub spec fn is_allowed(step: Step, open: [List<Assumption>], rules: [Rule]) -> B
     any assumptions in open {
       any assumption in assumptions { assumption.label == label }
     }
-  })
-    and any rule in rules {
-      rule.name == step.rule and any bindings: Bindings { is_instance(step, open, rule, bindings) }
-    }
+  }) and any rule in rules { allows(rule, step, open) }
+}
+
+pub spec fn allows(rule: Rule, step: Step, open: [List<Assumption>]) -> Bool {
+  rule.name == step.rule and any bindings: Bindings { is_instance(step, open, rule, bindings) }
+}
+
+// The index of the rule that the step relies on, if there is one.
+pub spec fn reliance(step: Step, open: [List<Assumption>], rules: [Rule]) -> Int? {
+  if not is_allowed(step, open, rules) { return none }
+  if any rule in rules { rule.soundness is :sound and allows(rule, step, open) } { return none }
+  rules.find_where(rule => allows(rule, step, open))
 }
 
 pub fn ruling(step: Step, open: [List<Assumption>], rules: [Rule]) -> Ruling {
   proved require open.size == step.premises.size
   claim (result is :allowed(_)) == is_allowed(step, open, rules)
+  claim if result is :allowed(relies_on) { relies_on == reliance(step, open, rules) }
 
   var misfits = List<Misfit>()
   for index, rule in rules {
@@ -81,6 +90,7 @@ pub fn ruling(step: Step, open: [List<Assumption>], rules: [Rule]) -> Ruling {
 
 fn fits_a_sound_rule(step: Step, open: [List<Assumption>], rules: [Rule]) -> Bool {
   proved require open.size == step.premises.size
+  claim result == any rule in rules { rule.soundness is :sound and allows(rule, step, open) }
 
   rules.any(
     rule => rule.soundness is :sound and rule.name == step.rule and misfit(step, open, rule) is none
