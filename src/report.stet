@@ -1,5 +1,5 @@
 // Checks each proof in a file, and puts the verdicts into words.
-import ./check { Fault, Verdict, faulty_in, open_in }
+import ./check { Fault, Verdict, faulty_in, open_in, relies_on }
 import ./formula { Formula, Style }
 import ./page { Span }
 import ./proofs { Assumption, Proof }
@@ -7,7 +7,7 @@ import ./notation
 import ./redraw { Marks, Pen }
 import ./rules { Rule }
 import ./steps { Part, Reason }
-import ./truth
+import ./truth { Row }
 
 pub data Report { text: Text, has_faults: Bool }
 
@@ -38,9 +38,44 @@ spec fn is_sequent(line: Str, given: [Text], conclusion: Formula, style: Style) 
   line == "Proved: {given.join(", ")} {style.turnstile} {conclusion.show(style)}"
 }
 
+// There's one warning for each rule that the proof relies on, in the rules' order, and no other.
+spec fn are_warnings(lines: [Text], indexes: [Size], tree: Proof, rules: [Rule]) -> Bool {
+  (every index in 0..rules.size { indexes.has(index) == relies_on(tree, rules, index) })
+    and (every i in 1..indexes.size { indexes[i - 1] < indexes[i] })
+    and lines.size == indexes.size
+    and every i, index in indexes { index < rules.size and is_warning(lines[i], rules[index]) }
+}
+
+// The line names the rule and its place, and shows the row that was found for it.
+spec fn is_warning(line: Str, rule: Rule) -> Bool {
+  opening = "\n# Warning: {rule.name}, at {rule.span.line}:{rule.span.start} in the rules,"
+  match rule.soundness {
+    :sound => false
+    :untried => line == opening + " has over 16 placeholders, so it wasn't tried."
+    :unsound(row) if row.placeholders.is_empty() =>
+      line == opening + " is unsound: it always fails."
+    :unsound(row) => any values: List<Text> {
+      are_values_on(values, row)
+        and line == opening + " is unsound: it fails when {values.join(", ")}."
+    }
+  }
+}
+
+spec fn are_values_on(values: [Text], row: Row) -> Bool {
+  values.size == row.placeholders.size and every i, name in row.placeholders {
+    if row.truths.has(name) { values[i] == "{name} = true" } else { values[i] == "{name} = false" }
+  }
+}
+
+// The section ends with its outcome, and has its warnings just above that.
 spec fn ends_with_outcome(section: Str, tree: Proof, rules: [Rule], style: Style) -> Bool {
   any line: Text {
-    is_outcome(line, tree, rules, style) and section.ends_with("\n# {line}\n")
+    is_outcome(line, tree, rules, style)
+      and section.ends_with("\n# {line}\n")
+      and any above: List<Text> {
+        (any indexes: List<Size> { are_warnings(above, indexes, tree, rules) })
+          and section.ends_with("{above.join("")}\n# {line}\n")
+      }
   }
 }
 
@@ -50,7 +85,8 @@ pub fn check_all(source: Str, rules: [Rule], width: Int) -> Report {
     result.has_faults == any tree in proofs.read_proofs(source) { faulty_in(tree, rules).size > 0 }
   }
 
-  // The report has a section for each proof, in order, which ends with that proof's own outcome.
+  // The report has a section for each proof, in order, which ends with that proof's own warnings
+  // and outcome.
   claim if succeeds {
     proofs.read_proofs(source) returns trees and any parts: List<Text> {
       result.text == parts.join("\n") and parts.size == trees.size and every i, part in parts {
@@ -89,7 +125,10 @@ fn check_one(tree: Proof, number: Int, rules: [Rule], style: Style, edit pen: Pe
   heading = "Proof {number}, which ends on line {last.span.line + 1}"
   drawing = pen.redraw(tree, marks_of(verdict))
   remarks = describe(verdict, style).join("\n# ")
-  ending = "{warnings(verdict, rules)}\n# {outcome(tree, verdict, style)}\n"
+  indexes = in_order(verdict.relied_on)
+  warnings = indexes.map(index => warning(rules[index]))
+  prove are_warnings(warnings, indexes, tree, rules)
+  ending = "{warnings.join("")}\n# {outcome(tree, verdict, style)}\n"
   Report {
     text: "# {heading}\n\n{drawing}\n# {remarks}{ending}",
     has_faults: not verdict.faults.is_empty(),
@@ -126,13 +165,17 @@ fn describe(verdict: Verdict, style: Style) -> List<Text> {
   lines
 }
 
-// Gives a comment for each rule that's relied on, in the rules' order, each after a line break.
-fn warnings(verdict: Verdict, rules: [Rule]) -> Text {
-  indexes = Set.of(verdict.relied_on).keys().sorted()
-  indexes.map(index => "\n# Warning: {warning(rules[index])}").join("")
+fn in_order(indexes: [Size]) -> List<Size> {
+  claim every index: Size { result.has(index) == indexes.has(index) }
+  claim every i in 1..result.size { result[i - 1] < result[i] }
+
+  Set.of(indexes).keys().sorted()
 }
 
+// Gives a whole comment, with the line break before it.
 fn warning(rule: Rule) -> Text {
+  claim is_warning(result, rule)
+
   trouble: Text = match rule.soundness {
     :sound => panic("no step relies on a sound rule")
     :untried => "has over {truth.max_placeholders} placeholders, so it wasn't tried"
@@ -143,7 +186,7 @@ fn warning(rule: Rule) -> Text {
     }
   }
 
-  "{rule.name}, at {place(rule.span)} in the rules, {trouble}."
+  "\n# Warning: {rule.name}, at {place(rule.span)} in the rules, {trouble}."
 }
 
 fn outcome(tree: Proof, verdict: Verdict, style: Style) -> Text {
