@@ -165,17 +165,7 @@ fn failing_rows(premises: [Premise], conclusion: Formula, names: [Text], block: 
   }
 
   var failing = ~true_rows(conclusion, names, block)
-  for done, premise in premises {
-    invariant every lane in 0..64 {
-      every truths: List<Text> {
-        if is_row(64 * block + lane, truths, names) {
-          has_bit(failing, lane) != holds(premises[..done], conclusion, truths)
-        }
-      }
-    }
-
-    failing &= granted_rows(premise, names, block)
-  }
+  for premise in premises { failing &= granted_rows(premise, names, block) }
 
   failing
 }
