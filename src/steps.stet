@@ -1,6 +1,7 @@
 // Decides whether the rules allow one step, and whether a sound one does.
 //
 // Here `open` has a list for each of the step's premises, of the assumptions that it rests on.
+import hint
 import ./matching { Bindings, Demand, Mismatch, fits, meets_all }
 import ./proofs { Assumption, Step }
 import ./rules { Rule }
@@ -69,6 +70,8 @@ pub fn ruling(step: Step, open: [List<Assumption>], rules: [Rule]) -> Ruling {
   claim (result is :allowed(_)) == is_allowed(step, open, rules)
   claim if result is :allowed(relies_on) { relies_on == reliance(step, open, rules) }
 
+  // Inlined into the recursion over a proof, this would take up stack at every step of a branch.
+  hint.no_inline()
   var misfits = List<Misfit>()
   for index, rule in rules {
     if rule.name != step.rule { continue }

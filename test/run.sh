@@ -95,7 +95,8 @@ awk 'BEGIN {
   print "[~(A" rest ")]\n:\n_|_\n--- flip\n~A"
 }' > "$rules"
 
-awk 'BEGIN { print "P"; for (i = 0; i < 10000; i++) print "--- keep\nP" }' > chain
+# A plain branch of 100,000 steps also fits on the stack.
+awk 'BEGIN { print "P"; for (i = 0; i < 100000; i++) print "--- keep\nP" }' > chain
 check 0 chain
 expect_last_line '# Proved: P |- P'
 [ "$(grep -c Warning out)" = 0 ]
