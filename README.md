@@ -1,7 +1,8 @@
 # prooftree
 
 Checks natural deduction proofs that are typed as trees, against rules that you supply. It marks the
-faulty steps, lists the assumptions that are still open, and redraws each proof compactly.
+faulty steps, lists the assumptions that are still open, warns if a proof relies on an unsound rule,
+and redraws each proof compactly.
 
 Build it with `stet build`, which writes `tmp/main`, and copy that to your PATH as `prooftree`.
 
@@ -82,8 +83,31 @@ assumptions that may be closed above it, written `[A]` or `[A, B]`. A bar with n
 Premises have to come in the rule's order. Several rules can share a name, and a step may then follow
 any of them. No rules are built in, so start from [examples/classical.rules](examples/classical.rules).
 
-Your rules are taken on trust. Falsum is the only constant, so `F`, `False`, `T` and `true` are
-placeholders like any other letter, and a rule that has one of them will fit any formula there.
+Falsum is the only constant, so `F`, `False`, `T` and `true` are placeholders like any other letter,
+and a rule that has one of them will fit any formula there.
+
+## Warnings about unsound rules
+
+Each rule is tried against the classical truth tables. A row gives true or false to each of its
+placeholders, including those that are only in brackets. The rule fails on a row if its conclusion is
+false there, and each premise is true or has a false formula in the brackets over it. A rule that fails
+on some row is unsound. **A rule with more than 16 different placeholders isn't tried,** so it may be
+sound or not.
+
+Neither kind is refused, since your logic may not be classical. But if a step isn't faulty, and no sound
+rule of its name allows it, it relies on the first rule in your file that does. A proof gets one line
+for each rule that its steps rely on, in the rules' order, just above "Proved" or "Not proved":
+
+    # Warning: boom, at 1:1 in the rules, is unsound: it always fails.
+    # Warning: EFQ, at 5:1 in the rules, is unsound: it fails when A = false, False = true.
+    # Warning: all, at 9:1 in the rules, has over 16 placeholders, so it wasn't tried.
+
+The place is that of the rule's bar, and the row is the first that fails. "It always fails" is said of
+a rule with no placeholders.
+
+A warning changes no mark, open assumption or exit code, so **a run that exits with 0 can still have
+one.** An unsound rule that no proof relies on isn't mentioned. And "sound" means classically sound, so
+RAA gets no warning even if you meant your logic to be intuitionistic.
 
 ## What's proved, and what's tested
 
@@ -109,13 +133,20 @@ Proved, for any proof and rules once they have been read:
   with each placeholder standing for one formula in its premises, its conclusion and the assumptions
   that it closes.
 - The open assumptions are exactly those that no correct step below them on their own branch closes.
-- If the rules agree with the classical truth tables, a proof with no faults has a conclusion that's
-  true whenever its open assumptions are. The program doesn't check that your rules do agree.
+- Neither of those depends on whether a rule is sound, so a warning changes neither.
+- A rule is left untried exactly when it has over 16 placeholders. Any other is found unsound exactly
+  when it fails on some row, and it does fail on the row that's kept for its warning.
+- Whatever the rules are, a proof with no faults and no warning has a conclusion that's true whenever
+  its open assumptions are. So does any proof with no faults, if all the rules agree with the classical
+  truth tables.
 
 Proved, of the report:
 
 - It has a section for each proof, in order. That ends with "Not proved" if a step is faulty. Otherwise
   it ends with "Proved", the formulas of the open assumptions and no others, and the conclusion.
+- Just above that line is a warning for each rule that the proof relies on, in the order that the rules
+  were read. Each has its rule's name and place, and for an unsound rule, every placeholder's value on
+  the row that was kept.
 - Apart from `--help`, an exit code of 0 means that no step is faulty and 1 that some step is, and in
   both cases the whole report was sent to standard output.
 
@@ -125,7 +156,10 @@ Only tested:
   The proofs above would miss anything that was overlooked there.
 - Reading and printing a formula. The proofs above use the program's own reader and printer, so they
   would miss a mistake in either.
-- Turning a rule's tree into a rule, and passing on the right files and width from the command line.
+- Turning a rule's tree into a rule, with its place and in the order of the bars, and passing on the
+  right files and width from the command line.
+- That a warning's placeholders are sorted, that its row is the first that fails, and that a section has
+  no other warnings further up.
 - That a whole file which is well drawn is accepted, and that its premises stay in order from line to
   line. For tags, every way to put two of them on three steps is compared with a plain model.
 - The report's lists of faults and open assumptions, with their places and wording.
@@ -140,3 +174,6 @@ recursion is too deep" and exit code 101.
 
 If a rule's brackets have many placeholders that are in none of its premises or its conclusion, every
 way to match them is tried. Seven can take a second, and eight far longer.
+
+Each rule is tried once, as it's read, whether or not a proof uses it. A thousand short rules of 16
+placeholders take about a quarter of a second, and the number of steps makes no difference to that.
