@@ -1,7 +1,6 @@
 // Decides whether the rules allow one step, and whether a sound one does.
 //
 // Here `open` has a list for each of the step's premises, of the assumptions that it rests on.
-import hint
 import ./matching { Bindings, Demand, Mismatch, fits, meets_all }
 import ./proofs { Assumption, Step }
 import ./rules { Rule }
@@ -70,34 +69,24 @@ pub fn ruling(step: Step, open: [List<Assumption>], rules: [Rule]) -> Ruling {
   claim (result is :allowed(_)) == is_allowed(step, open, rules)
   claim if result is :allowed(relies_on) { relies_on == reliance(step, open, rules) }
 
-  // Inlined into the recursion over a proof, this would take up stack at every step of a branch.
-  hint.no_inline()
-  var misfits = List<Misfit>()
+  var misfits = List<Misfit>(), first: Size? = none
   for index, rule in rules {
     if rule.name != step.rule { continue }
+
+    // Once a rule allows the step, only a sound one can change the answer.
+    if first is not none and rule.soundness is not :sound { continue }
     if misfit(step, open, rule) is some(reason) {
       misfits.push(Misfit { rule, reason })
       continue
     }
 
     if idle_label(step, open) is some(label) { return :faulty(:idle_label(label)) }
-    if rule.soundness is :sound or fits_a_sound_rule(step, open, rules[index + 1..]) {
-      return :allowed(none)
-    }
-
-    return :allowed(index)
+    if rule.soundness is :sound { return :allowed(none) }
+    first = index
   }
 
+  if first is not none { return :allowed(first) }
   :faulty(if misfits.is_empty() { :unknown_rule } else { :misfits(misfits) })
-}
-
-fn fits_a_sound_rule(step: Step, open: [List<Assumption>], rules: [Rule]) -> Bool {
-  proved require open.size == step.premises.size
-  claim result == any rule in rules { rule.soundness is :sound and allows(rule, step, open) }
-
-  rules.any(
-    rule => rule.soundness is :sound and rule.name == step.rule and misfit(step, open, rule) is none
-  )
 }
 
 pub fn names(step: Step, assumption: Assumption) -> Bool {
