@@ -14,6 +14,7 @@ pub type Rule {
   pub readonly soundness: Soundness,
 }
   claim @soundness.is_right_for(@premises, @conclusion)
+  claim @soundness.keeps_to_limit(@premises, @conclusion)
 
 // `closable` has the patterns of the assumptions that a step may close above this premise.
 pub data Premise { pattern: Formula, closable: List<Formula> }

@@ -75,11 +75,18 @@ pub spec fn Soundness.is_right_for(self, premises: [Premise], conclusion: Formul
   }
 }
 
+// A rule is untried exactly when it has over 16 different placeholders.
+pub spec fn Soundness.keeps_to_limit(self, premises: [Premise], conclusion: Formula) -> Bool {
+  opaque
+
+  any names: List<Text> {
+    are_placeholders(names, premises, conclusion) and (self is :untried) == (names.size > 16)
+  }
+}
+
 pub fn soundness_of(premises: [Premise], conclusion: Formula) -> Soundness {
   claim result.is_right_for(premises, conclusion)
-  claim any names: List<Text> {
-    are_placeholders(names, premises, conclusion) and (result is :untried) == (names.size > 16)
-  }
+  claim result.keeps_to_limit(premises, conclusion)
 
   names = placeholders_of(premises, conclusion)
   if names.size > max_placeholders { return :untried }
