@@ -9,18 +9,23 @@ None. The owner has settled the earlier ones, which are under "Decided by the ow
 2. A placeholder stands for the same formula throughout a step, including the assumptions that the
    step closes.
 3. An assumption is closed only by a step below it on its own branch. Every other one is listed as open.
-4. A step is marked as faulty exactly when none of my rules of that name allows it.
+4. A step is marked as faulty exactly when none of my rules of that name allows it, and nor does a
+   lemma of that name that's proved earlier in the report.
 5. Whatever my rules are, a proof that ends with "Proved" and has no warning has a conclusion that's
-   true whenever its open assumptions are. If my rules are sound, that goes for every "Proved".
+   true whenever its open assumptions are, through any chain of lemmas. If my rules are sound, that
+   goes for every "Proved".
 6. The redrawn proof is the proof that I typed.
 7. A rule is called unsound only if it does fail on the row that I'm shown.
 8. A warning never changes which steps are faulty or which assumptions are open.
+9. A lemma lets me prove nothing that my rules alone couldn't, so no result rests on itself or on a
+   lemma that failed.
+10. Checking the report again gives the same lemmas and the same last lines.
 
 ## Other rules that a user would notice
 - The steps below a faulty one are still checked, as if its conclusion were right.
 - A step that isn't faulty, and that no sound rule of its name allows, relies on the first rule that
   does allow it, whether that one is unsound or untried. Rules are in the order of their bars, by line
-  and then by column.
+  and then by column, and lemmas come after them all.
 - A warning lists all of the rule's placeholders, sorted by code point, and gives the first row that
   fails, where false comes before true and the first placeholder changes slowest.
 - A label can be used again. An assumption is closed by the nearest correct step below it that has its
@@ -36,13 +41,19 @@ None. The owner has settled the earlier ones, which are under "Decided by the ow
 - Outside comments, a character that can't be seen is refused, such as a zero-width space, a soft hyphen
   or a variation selector. A byte order mark is allowed at the very start of a file.
 - A line with only a comment counts as blank.
+- A heading's first word ends at a space or a colon, so `Lemma: A |- A` is a heading with no name, and is
+  refused. A lone `:` in a heading is its colon, and not a bar. The file of rules has no headings.
+- A heading can have any spaces around its parts, but no tab or invisible character.
+- If proofs end side by side below a heading, it belongs to the leftmost.
+- An open assumption's label makes no difference to whether it's among a lemma's premises.
+- A step that uses a lemma needs all of its premises, even one that its proof left unused.
 - Lines end with LF or CR LF. Any other line break, such as a lone CR or U+2028, is refused inside a
   drawing or a comment. Only a CR, VT or FF at the end of a line, or just before its `#`, is ignored.
 - Tags are shared by all the proofs in a file. Each names one branch, which is used once.
 - A file that can't be understood gets one message, for the first problem found, and no report. So does
-  a file with no rules or no proofs.
-- The output uses `¬ ∧ ∨ → ⊥ ─ ⊢` if the proofs have any of `¬ ∧ ∨ → ⊃ ⊥ ─` outside comments, and ASCII
-  otherwise. The redrawing drops comments, and numbers its own tags.
+  a file with no rules or no proofs. A malformed heading is found before any problem in a tree.
+- The output uses `¬ ∧ ∨ → ⊥ ─ ⊢` if the proofs have any of `¬ ∧ ∨ → ⊃ ⊥ ─` outside comments, or `⊢` in
+  a heading, and ASCII otherwise. The redrawing drops comments, and numbers its own tags.
 
 ### Decided by the owner
 - A proof that relies on an unsound rule gets a warning, and so does one that relies on a rule with over
@@ -52,7 +63,8 @@ None. The owner has settled the earlier ones, which are under "Decided by the ow
 - An open assumption isn't a fault, even one in brackets, since the proof may be unfinished. It is
   listed, and it stands to the left of `|-` in what was proved.
 - A step may close nothing if it has no label. A label that closes nothing is a fault.
-- A branch that's continued elsewhere can't be used twice, as a lemma.
+- A branch that's continued elsewhere can't be used twice. A result that's needed twice is stated as a
+  lemma.
 - A faulty step closes nothing. So if its label is used again further down, that step can be marked too.
 - `----->I` is a bar named `->I`, so a rule named `>I` needs a space before it. `--->I` is a bar too,
   though only two of its columns are the bar's.
