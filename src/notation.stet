@@ -32,12 +32,11 @@ pub fn meaning(text: Str) -> Formula? {
   parse(text) catch _ { return none }
 }
 
-pub fn parse(text: Str) -> Formula {
+// `may_follow` is for the message, if the text goes on after a whole formula.
+pub fn parse(text: Str, may_follow: Str = "two spaces before the next premise") -> Formula {
   var input = scan.new(text)
   formula = implication(edit input)
-  if input.skip_to_token() is not none {
-    fail expected(input, "a connective, or two spaces before the next premise")
-  }
+  if input.skip_to_token() is not none { fail expected(input, "a connective, or {may_follow}") }
 
   formula
 }

@@ -1,4 +1,4 @@
-// Finds the statements and bars on each line of a file, and the columns that they take up.
+// Finds the statements, bars and headings in a file, and the columns that they take up.
 //
 // Their text is put in Unicode's composed form, so that how an accent was typed makes no
 // difference.
@@ -48,6 +48,9 @@ pub const gap = 2
 // Fewer dashes than this could be part of an arrow.
 pub const min_bar_width = 3
 
+// The first word of a line that states a lemma.
+pub const heading_word = "Lemma"
+
 // No formula starts like this, so it was meant for a bar.
 const near_misses = ["--", "- ", "─", "==", "__"]
 
@@ -95,6 +98,32 @@ fn refuse_unclear_end(comment: Str, line: Int, column: Int) {
 }
 
 fn is_line_break(c: Char) -> Bool { c is '\n'..='\r' | '\u{85}' | '\u{2028}' | '\u{2029}' }
+
+// `drawn` is a line without its comment.
+pub fn is_heading(drawn: Str) -> Bool {
+  rest = drawn.trim_start().strip_prefix(heading_word) else return false
+  rest.chars.first() is some(next)
+    and (next.is_space() or next == ':')
+    and rest.has(':')
+    and split_at_dashes(rest) is none
+}
+
+// Returns each heading whole, whatever spaces it has inside.
+pub fn find_headings(text: Str) -> List<Statement> {
+  var found = List<Statement>()
+  for index, line in text.lines() {
+    drawn = line.cut('#').0.trim_end()
+    if not is_heading(drawn) { continue }
+    refuse_unclear_columns(drawn, index + 1)
+    refuse_invisible(drawn, index + 1)
+    words = drawn.trim_start()
+    start = 1 + drawn.size - words.size
+    span = Span { line: index + 1, start, end: start + width_of(words) }
+    found.push(Statement { span, text: unicode.nfc(words) })
+  }
+
+  found
+}
 
 fn read_row(text: Str, line: Int) -> Row {
   claim if succeeds { result.is_on(line) }

@@ -1,0 +1,67 @@
+// Reads the headings that state lemmas, as in `Lemma MT: A -> B, ~B |- ~A`.
+import ./formula { Formula, Style }
+import ./notation
+import ./page { Span, Statement }
+
+pub data Heading { name: Text, span: Span, premises: List<Formula>, conclusion: Formula }
+
+pub fn Heading.show(self, style: Style) -> Text {
+  given = @premises.map(premise => " {premise.show(style)}").join(",")
+  "{page.heading_word} {@name}:{given} {style.turnstile} {@conclusion.show(style)}"
+}
+
+// Returns the headings from top to bottom.
+pub fn read_headings(text: Str) -> List<Heading> {
+  page.find_headings(text).map(line => read_heading(line)) catch problem {
+    fail page.Problem { ..problem, message: "in this lemma's heading, {problem.message}" }
+  }
+}
+
+fn read_heading(line: Statement) -> Heading {
+  colon = line.text.find(':') else panic("every heading has a colon")
+  name = read_name(line, colon)
+  start = colon + 1
+  (given, concluded) = cut_at_turnstile(line.text[start..])
+    else fail line.problem_at(start, "expected |- or ⊢ before the conclusion")
+  Heading {
+    name,
+    span: line.span,
+    premises: if given.is_blank() { [] } else { read_premises(line, start, given) },
+    conclusion: read_formula(line, line.text.size - concluded.size, concluded, "nothing more"),
+  }
+}
+
+fn read_name(line: Statement, colon: Size) -> Text {
+  typed = line.text[page.heading_word.size..colon].trim_start()
+  name = typed.trim_end()
+  if name.is_empty() or name.has(' ') or name.has('^') {
+    fail line.problem_at(colon - typed.size, "expected a name with no space or ^, and then a colon")
+  }
+
+  name
+}
+
+fn cut_at_turnstile(text: Str) -> (Str, Str)? {
+  for style in Style.all {
+    if text.cut_text(style.turnstile) is (before, some(after)) { return (before, after) }
+  }
+
+  none
+}
+
+fn read_premises(line: Statement, start: Size, listed: Str) -> List<Formula> {
+  var premises = List<Formula>(), at = start
+  for part in listed.split(',') {
+    premises.push(read_formula(line, at, part, "a comma before the next premise"))
+    at += part.size + 1
+  }
+
+  premises
+}
+
+// `text` is the part of the line that begins at byte `start`.
+fn read_formula(line: Statement, start: Size, text: Str, may_follow: Str) -> Formula {
+  notation.parse(text, may_follow) catch bad {
+    fail line.problem_at(start + bad.offset, bad.message)
+  }
+}
