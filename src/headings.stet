@@ -2,6 +2,7 @@
 import ./formula { Formula, Style }
 import ./notation
 import ./page { Span, Statement }
+import ./proofs { Proof }
 
 pub data Heading { name: Text, span: Span, premises: List<Formula>, conclusion: Formula }
 
@@ -10,11 +11,52 @@ pub fn Heading.show(self, style: Style) -> Text {
   "{page.heading_word} {@name}:{given} {style.turnstile} {@conclusion.show(style)}"
 }
 
+// Each heading is with the first proof that ends below it, and no other proof has one.
+pub spec fn are_assigned(assigned: [Heading?], headings: [Heading], trees: [Proof]) -> Bool {
+  assigned.size == trees.size
+    and (every heading in headings { assigned.has(heading) })
+    and every i, tree in trees {
+      if assigned[i] is some(heading) {
+        headings.has(heading)
+          and tree.last_line() > heading.span.line
+          and every earlier in trees[..i] { earlier.last_line() <= heading.span.line }
+      }
+    }
+}
+
 // Returns the headings from top to bottom.
 pub fn read_headings(text: Str) -> List<Heading> {
   page.find_headings(text).map(line => read_heading(line)) catch problem {
     fail page.Problem { ..problem, message: "in this lemma's heading, {problem.message}" }
   }
+}
+
+// Returns each proof's heading, if it has one.
+pub fn assign(headings: [Heading], trees: [Proof]) -> List<Heading?> {
+  claim if succeeds { are_assigned(result, headings, trees) }
+
+  var assigned = List<Heading?>(), next: Size = 0
+  for tree in trees {
+    if headings.get(next) is not some(heading) or tree.last_line() <= heading.span.line {
+      assigned.push(none)
+      continue
+    }
+
+    if headings.get(next + 1) is some(later) and later.span.line < tree.last_line() {
+      fail heading.span.problem(
+        "this lemma has no proof that ends before the next heading, on line {later.span.line}"
+      )
+    }
+
+    assigned.push(heading)
+    next += 1
+  }
+
+  if headings.get(next) is some(heading) {
+    fail heading.span.problem("this lemma has no proof that ends below it")
+  }
+
+  assigned
 }
 
 fn read_heading(line: Statement) -> Heading {

@@ -67,3 +67,41 @@ test "a malformed heading is refused where it goes wrong" {
   expect problem_in("\n{line}")
     == Problem { line: 2, column, message: "in this lemma's heading, {message}" }
 }
+
+// Gives the name of each proof's lemma, or - if it has none.
+fn assigned(lines: [Str]) -> Text {
+  text = lines.join("\n")
+  assign(read_headings(text), proofs.read_proofs(text)).map(goal => goal?.name else "-").join(" ")
+}
+
+const step = "P\n--- x\nP"
+
+test "a heading belongs to the first proof that ends below it, and ends a tree as a blank line does" {
+  expect assigned([step, "Lemma a: |- A", step, "", step, "Lemma b: |- A", "", step]) == "- a - b"
+  expect assigned(["Lemma a: |- A", "--- x  --- x", "P      P"]) == "a -"
+  expect assigned(["P", "--- x", "Lemma a: |- A", "P"]) fails Problem { line: 2, .. }
+}
+
+test "a branch that's continued elsewhere doesn't take a heading" {
+  expect assigned(["Lemma a: |- A", "{step} @1", "", "P @1\n--- x\nP"]) == "a"
+  expect assigned(["P @1\n--- x\nP", "Lemma a: |- A", "{step} @1"]) fails Problem { line: 4, .. }
+}
+
+test "a heading needs a proof that ends before the next heading, or the end of the file" {
+  expect assigned([
+    " Lemma a: |- A",
+    "{step} @1",
+    "Lemma b: |- A",
+    "P @1\n--- x\nP",
+  ]) fails Problem {
+    line: 1,
+    column: 2,
+    message: "this lemma has no proof that ends before the next heading, on line 5",
+  }
+
+  expect assigned([each(step, "\n\n"), "Lemma a: |- A"]) fails Problem {
+    line: 4,
+    column: 1,
+    message: "this lemma has no proof that ends below it",
+  }
+}

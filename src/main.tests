@@ -401,3 +401,45 @@ test "a rule with 16 placeholders is tried, and one with 17 isn't" with scenario
       """,
   )
 }
+
+test "a lemma's heading is printed above its drawing" with scenarios {
+  expect_report(
+    rules: classical,
+    typed: "Lemma  right :P and Q|-Q\n{right}",
+    exit_code: 0,
+    printed: """
+      # Proof 1, which ends on line 4
+
+      Lemma right: P & Q |- Q
+
+      P & Q
+      ----- &E
+        Q
+
+      # Open assumptions:
+      #   P & Q at 2:1
+      # Proved: P & Q |- Q
+      """,
+  )
+}
+
+test "a ⊢ turns on the signs of print only in a heading" with scenarios {
+  with_tool(() => {
+    expect run_command("rules", input: "Lemma x: P & Q ⊢ Q\n{right}").stdout
+      .ends_with("P ∧ Q ⊢ Q\n")
+    plain = each("Lemma x: P & Q |- Q  # ⊢\n{right}", "P & Q\n--- ⊢\nQ")
+    expect run_command("rules", input: plain).stdout.contains("\nP & Q\n-----")
+  })
+}
+
+test "a heading that's malformed or has no proof exits with 2" with scenarios {
+  with_tool(() => {
+    tree = "A & B\n----- &E\n  A\n"
+    expect run_command("rules", input: "Lemma a: A & B |- A\nLemma b: A & B |- A\n\n{tree}")
+      == refusal(
+        "standard input:1:1: this lemma has no proof that ends before the next heading, on line 2"
+      )
+    expect run_command("rules", input: "Lemma left: A & B, |- A\n\n{tree}")
+      == refusal("standard input:1:20: in this lemma's heading, expected a formula")
+  })
+}

@@ -43,9 +43,12 @@ pub fn parse(text: Str, may_follow: Str = "two spaces before the next premise") 
 
 // Output uses the signs of print only if the student does.
 pub fn style_of(source: Str) -> Style {
-  has_sign = source.lines()
-    .any(line => line.cut('#').0.chars.any(c => c is '¬' | '∧' | '∨' | '→' | '⊃' | '⊥' | '─'))
-  if has_sign { :unicode } else { :ascii }
+  if source.lines().any(line => has_sign_of_print(line.cut('#').0)) { :unicode } else { :ascii }
+}
+
+fn has_sign_of_print(drawn: Str) -> Bool {
+  drawn.chars.any(c => c is '¬' | '∧' | '∨' | '→' | '⊃' | '⊥' | '─')
+    or (page.is_heading(drawn) and drawn.contains("⊢"))
 }
 
 // Whether this can follow the ^ of an assumption, or the @ of a branch.

@@ -69,7 +69,8 @@ pub fn width_of(text: Str) -> Int { unicode.display_width(text) }
 // What's drawn after the name of a faulty step.
 pub fn mark(number: Int) -> Text { "(!{number})" }
 
-pub fn read_rows(text: Str) -> List<Row> {
+// In a file that can have headings, each of them gives a blank row.
+pub fn read_rows(text: Str, has_headings: Bool = false) -> List<Row> {
   claim if succeeds {
     every index, row in result { row.is_on(index + 1) }
   }
@@ -77,7 +78,8 @@ pub fn read_rows(text: Str) -> List<Row> {
   var rows = List<Row>()
   for index, line in text.lines() {
     (drawn, comment) = line.cut('#')
-    rows.push(read_row(drawn.trim_end(), index + 1))
+    is_skipped = has_headings and is_heading(drawn)
+    rows.push(if is_skipped { Row {} } else { read_row(drawn.trim_end(), index + 1) })
     if comment is some(words) {
       refuse_unclear_end(words.trim_end(), index + 1, column: width_of(drawn) + 2)
     }

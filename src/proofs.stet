@@ -28,6 +28,13 @@ pub fn Proof.formula(self) -> Formula {
   }
 }
 
+pub fn Proof.last_line(self) -> Int {
+  match self {
+    :assumption(assumption) => assumption.span.line
+    :step(step) => step.span.line + 1
+  }
+}
+
 pub fn Assumption.show(self, style: Style) -> Text {
   shown = @formula.show(style)
   if @label is some(label) { "[{shown}]^{label}" } else { shown }
@@ -82,24 +89,24 @@ spec fn Proof.has_step_at(self, span: Span) -> Bool {
 
 pub fn read_proofs(text: Str) -> List<Proof> {
   claim if succeeds {
-    branches.join(figure.read_figures(text)) returns joined
+    branches.join(figure.read_figures(text, has_headings: true)) returns joined
       and result.size == joined.size
       and every i, tree in result { tree is :step(_) and tree.is_read_from(joined[i]) }
   }
 
   // No bar on the page escapes being checked, wherever its branch was drawn.
   claim if succeeds {
-    every row in page.read_rows(text) {
+    every row in page.read_rows(text, has_headings: true) {
       every bar in row.bars {
         any tree in result { tree.has_step_at(bar.span) }
       }
     }
   }
 
-  figures = figure.read_figures(text)
+  figures = figure.read_figures(text, has_headings: true)
   joined = branches.join(figures)
   trees = joined.map(drawn => read_proof(drawn))
-  proof bars_become_steps(page.read_rows(text), figures, joined, trees)
+  proof bars_become_steps(page.read_rows(text, has_headings: true), figures, joined, trees)
   trees
 }
 

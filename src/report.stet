@@ -1,6 +1,7 @@
 // Checks each proof in a file, and puts the verdicts into words.
 import ./check { Fault, Verdict, faulty_in, open_in, relies_on }
 import ./formula { Formula, Style }
+import ./headings { Heading }
 import ./page { Span }
 import ./proofs { Assumption, Proof }
 import ./notation
@@ -79,7 +80,8 @@ spec fn ends_with_outcome(section: Str, tree: Proof, rules: [Rule], style: Style
   }
 }
 
-// All but the drawings are comments, so the report is itself a file of the same proofs.
+// All but the headings and drawings are comments, so the report is itself a file of the same lemmas
+// and proofs.
 pub fn check_all(source: Str, rules: [Rule], width: Int) -> Report {
   claim if succeeds {
     result.has_faults == any tree in proofs.read_proofs(source) { faulty_in(tree, rules).size > 0 }
@@ -95,14 +97,16 @@ pub fn check_all(source: Str, rules: [Rule], width: Int) -> Report {
     }
   }
 
+  stated = headings.read_headings(source)
   trees = proofs.read_proofs(source)
+  goals = headings.assign(stated, trees)
   style = notation.style_of(source)
   var sections = List<Text>(), has_faults = false, pen = Pen(style, width)
   for index, tree in trees {
     invariant sections.size == index
       and every i, part in sections { ends_with_outcome(part, trees[i], rules, style) }
 
-    section = check_one(tree, index + 1, rules, style, edit pen)
+    section = check_one(tree, goals[index], index + 1, rules, style, edit pen)
     if section.has_faults { has_faults = true }
     sections.push(take section.text)
   }
@@ -110,8 +114,14 @@ pub fn check_all(source: Str, rules: [Rule], width: Int) -> Report {
   Report { text: sections.join("\n"), has_faults }
 }
 
-fn check_one(tree: Proof, number: Int, rules: [Rule], style: Style, edit pen: Pen) -> Report {
-  proved require tree is :step(_)
+fn check_one(
+  tree: Proof,
+  goal: Heading?,
+  number: Int,
+  rules: [Rule],
+  style: Style,
+  edit pen: Pen,
+) -> Report {
   claim result.has_faults == (faulty_in(tree, rules).size > 0)
   claim ends_with_outcome(result.text, tree, rules, style)
 
@@ -120,9 +130,9 @@ fn check_one(tree: Proof, number: Int, rules: [Rule], style: Style, edit pen: Pe
     drawn == tree and every span: Span { marks.has(span) == faulty_in(tree, rules).has(span) }
   }
 
-  :step(last) = tree else panic("every proof ends with a bar")
   verdict = check.check(tree, rules)
-  heading = "Proof {number}, which ends on line {last.span.line + 1}"
+  title = "Proof {number}, which ends on line {tree.last_line()}"
+  stated: Text = if goal is some(heading) { "{heading.show(style)}\n\n" } else { "" }
   drawing = pen.redraw(tree, marks_of(verdict))
   remarks = describe(verdict, style).join("\n# ")
   indexes = in_order(verdict.relied_on)
@@ -130,7 +140,7 @@ fn check_one(tree: Proof, number: Int, rules: [Rule], style: Style, edit pen: Pe
   prove are_warnings(warnings, indexes, tree, rules)
   ending = "{warnings.join("")}\n# {outcome(tree, verdict, style)}\n"
   Report {
-    text: "# {heading}\n\n{drawing}\n# {remarks}{ending}",
+    text: "# {title}\n\n{stated}{drawing}\n# {remarks}{ending}",
     has_faults: not verdict.faults.is_empty(),
   }
 }

@@ -86,3 +86,7 @@ test "assumptions go in brackets, over dots" {
   expect rules_in([" :", " B", "--- x", " A"]) fails Problem { line: 1, .. }
   expect rules_in([" :", "[A]", " :", " B", "--- x", " A"]) fails Problem { line: 1, .. }
 }
+
+test "the rules have no headings" {
+  expect rules_in(["Lemma x: A |- A", "", " A", "--- x", " A"]) fails Problem { line: 1, .. }
+}
