@@ -1,7 +1,7 @@
 // prooftree [--width N] RULES [PROOFS]
 //
-// Exits with 0 if every step is right, 1 if one is faulty, 2 if a file can't be read or understood,
-// and 3 if output was lost.
+// Exits with 0 if every proof is proved, 1 if a step is faulty or a lemma isn't proved, 2 if a file
+// can't be read or understood, and 3 if output was lost.
 import cli
 import io
 import system
@@ -61,7 +61,7 @@ fn main() -> u8 {
   // Apart from --help, exit codes 0 and 1 give the report's verdict, and all of it was printed.
   claim if result <= 1 {
     cli.read<Options> failed _ or any report.check_all returned checked {
-      result == Int(checked.has_faults) and io.printed() == checked.text.bytes
+      result == Int(checked.has_unproved) and io.printed() == checked.text.bytes
     }
   }
 
@@ -77,5 +77,5 @@ fn main() -> u8 {
     return io.report(3, "prooftree: output was lost: {e}")
   }
 
-  if checked.has_faults { 1 } else { 0 }
+  if checked.has_unproved { 1 } else { 0 }
 }

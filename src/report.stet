@@ -1,6 +1,7 @@
 // Checks each proof in a file, and puts the verdicts into words.
 import ./check { Fault, Verdict, faulty_in, open_in, relies_on }
 import ./formula { Formula, Style }
+import ./goals { Outcome, is_proved }
 import ./headings { Heading }
 import ./page { Span }
 import ./proofs { Assumption, Proof }
@@ -10,15 +11,39 @@ import ./rules { Rule }
 import ./steps { Part, Reason }
 import ./truth { Row }
 
-pub data Report { text: Text, has_faults: Bool }
+pub data Report { text: Text, has_unproved: Bool }
 
-// The line says "Proved" only of a proof with no faulty step, and then gives its conclusion, and
-// the formulas of its open assumptions and no others.
-spec fn is_outcome(line: Str, tree: Proof, rules: [Rule], style: Style) -> Bool {
+// The line says "Proved" only of a proof that's proved, and then gives its conclusion, and the
+// formulas of its open assumptions and no others.
+spec fn is_outcome(line: Str, tree: Proof, goal: Heading?, rules: [Rule], style: Style) -> Bool {
   if faulty_in(tree, rules).size > 0 { return is_denial(line) }
+  if goal is some(heading) and not is_proved(tree, goal, rules) {
+    return is_shortfall(line, tree.formula(), open_in(tree, rules), heading, style)
+  }
+
   any given: List<Text> {
     are_formulas_of(given, open_in(tree, rules), style)
       and is_sequent(line, given, tree.formula(), style)
+  }
+}
+
+// The line gives both conclusions if they differ, and otherwise the open formulas that aren't among
+// the lemma's premises.
+spec fn is_shortfall(
+  line: Str,
+  reached: Formula,
+  open: [Assumption],
+  goal: Heading,
+  style: Style,
+) -> Bool {
+  if reached != goal.conclusion {
+    return line
+      == "Not proved: it ends with {reached.show(style)}, and not with {goal.conclusion.show(style)}."
+  }
+
+  any extra: List<Text> {
+    are_formulas_of(extra, open.filter(each => not goal.premises.has(each.formula)), style)
+      and line == "Not proved: the lemma doesn't assume {extra.join(", ")}."
   }
 }
 
@@ -69,9 +94,15 @@ spec fn are_values_on(values: [Text], row: Row) -> Bool {
 }
 
 // The section ends with its outcome, and has its warnings just above that.
-spec fn ends_with_outcome(section: Str, tree: Proof, rules: [Rule], style: Style) -> Bool {
+spec fn ends_with_outcome(
+  section: Str,
+  tree: Proof,
+  goal: Heading?,
+  rules: [Rule],
+  style: Style,
+) -> Bool {
   any line: Text {
-    is_outcome(line, tree, rules, style)
+    is_outcome(line, tree, goal, rules, style)
       and section.ends_with("\n# {line}\n")
       and any above: List<Text> {
         (any indexes: List<Size> { are_warnings(above, indexes, tree, rules) })
@@ -84,34 +115,38 @@ spec fn ends_with_outcome(section: Str, tree: Proof, rules: [Rule], style: Style
 // and proofs.
 pub fn check_all(source: Str, rules: [Rule], width: Int) -> Report {
   claim if succeeds {
-    result.has_faults == any tree in proofs.read_proofs(source) { faulty_in(tree, rules).size > 0 }
+    proofs.read_proofs(source) returns trees
+      and headings.assign(headings.read_headings(source), trees) returns assigned
+      and result.has_unproved == any i, tree in trees { not is_proved(tree, assigned[i], rules) }
   }
 
   // The report has a section for each proof, in order, which ends with that proof's own warnings
   // and outcome.
   claim if succeeds {
-    proofs.read_proofs(source) returns trees and any parts: List<Text> {
-      result.text == parts.join("\n") and parts.size == trees.size and every i, part in parts {
-        ends_with_outcome(part, trees[i], rules, notation.style_of(source))
+    proofs.read_proofs(source) returns trees
+      and headings.assign(headings.read_headings(source), trees) returns assigned
+      and any parts: List<Text> {
+        result.text == parts.join("\n") and parts.size == trees.size and every i, part in parts {
+          ends_with_outcome(part, trees[i], assigned[i], rules, notation.style_of(source))
+        }
       }
-    }
   }
 
   stated = headings.read_headings(source)
   trees = proofs.read_proofs(source)
-  goals = headings.assign(stated, trees)
+  assigned = headings.assign(stated, trees)
   style = notation.style_of(source)
-  var sections = List<Text>(), has_faults = false, pen = Pen(style, width)
+  var sections = List<Text>(), has_unproved = false, pen = Pen(style, width)
   for index, tree in trees {
     invariant sections.size == index
-      and every i, part in sections { ends_with_outcome(part, trees[i], rules, style) }
+      and every i, part in sections { ends_with_outcome(part, trees[i], assigned[i], rules, style) }
 
-    section = check_one(tree, goals[index], index + 1, rules, style, edit pen)
-    if section.has_faults { has_faults = true }
+    section = check_one(tree, assigned[index], index + 1, rules, style, edit pen)
+    if section.has_unproved { has_unproved = true }
     sections.push(take section.text)
   }
 
-  Report { text: sections.join("\n"), has_faults }
+  Report { text: sections.join("\n"), has_unproved }
 }
 
 fn check_one(
@@ -122,8 +157,8 @@ fn check_one(
   style: Style,
   edit pen: Pen,
 ) -> Report {
-  claim result.has_faults == (faulty_in(tree, rules).size > 0)
-  claim ends_with_outcome(result.text, tree, rules, style)
+  claim result.has_unproved == not is_proved(tree, goal, rules)
+  claim ends_with_outcome(result.text, tree, goal, rules, style)
 
   // The pen is asked to mark the faulty steps, and no others.
   claim before Pen.redraw(_, drawn, marks) {
@@ -131,6 +166,7 @@ fn check_one(
   }
 
   verdict = check.check(tree, rules)
+  outcome = goals.outcome(tree, goal, verdict)
   title = "Proof {number}, which ends on line {tree.last_line()}"
   stated: Text = if goal is some(heading) { "{heading.show(style)}\n\n" } else { "" }
   drawing = pen.redraw(tree, marks_of(verdict))
@@ -138,10 +174,10 @@ fn check_one(
   indexes = in_order(verdict.relied_on)
   warnings = indexes.map(index => warning(rules[index]))
   prove are_warnings(warnings, indexes, tree, rules)
-  ending = "{warnings.join("")}\n# {outcome(tree, verdict, style)}\n"
+  ending = "{warnings.join("")}\n# {last_line(tree, verdict, outcome, style)}\n"
   Report {
     text: "# {title}\n\n{stated}{drawing}\n# {remarks}{ending}",
-    has_faults: not verdict.faults.is_empty(),
+    has_unproved: outcome is not :proved,
   }
 }
 
@@ -199,23 +235,21 @@ fn warning(rule: Rule) -> Text {
   "\n# Warning: {rule.name}, at {place(rule.span)} in the rules, {trouble}."
 }
 
-fn outcome(tree: Proof, verdict: Verdict, style: Style) -> Text {
-  claim if verdict.faults.is_empty() {
-    any given: List<Text> {
-      are_formulas_of(given, verdict.open, style)
-        and is_sequent(result, given, tree.formula(), style)
-    }
-  } else {
-    is_denial(result)
+fn last_line(tree: Proof, verdict: Verdict, outcome: Outcome, style: Style) -> Text {
+  match outcome {
+    :proved => sequent(shown_once(verdict.open, style), tree.formula(), style)
+    :faulty(count) => "Not proved: {count.with_noun("faulty step", "faulty steps")}."
+    :other_conclusion(wanted) =>
+      "Not proved: it ends with {tree.formula().show(style)}, and not with {wanted.show(style)}."
+    :not_assumed(extra) =>
+      "Not proved: the lemma doesn't assume {shown_once(extra, style).join(", ")}."
   }
+}
 
-  if not verdict.faults.is_empty() {
-    return "Not proved: {verdict.faults.size.with_noun("faulty step", "faulty steps")}."
-  }
+fn shown_once(open: [Assumption], style: Style) -> List<Text> {
+  claim are_formulas_of(result, open, style)
 
-  given = Set.of(verdict.open.map(assumption => assumption.formula.show(style))).keys()
-  prove are_formulas_of(given, verdict.open, style)
-  sequent(given, tree.formula(), style)
+  Set.of(open.map(assumption => assumption.formula.show(style))).keys()
 }
 
 fn sequent(given: [Text], conclusion: Formula, style: Style) -> Text {

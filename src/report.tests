@@ -8,7 +8,7 @@ fn described(premises: Str, edge: Str, conclusion: Str) -> List<Text> {
   [tree] = proofs.read_proofs("{premises}\n{"-".repeat(40)} {edge}\n{conclusion}")
     else panic("it's one step")
   verdict = check.check(tree, read_rules(classical))
-  describe(verdict, :ascii) + [outcome(tree, verdict, :ascii)]
+  describe(verdict, :ascii) + [last_line(tree, verdict, goals.outcome(tree, none, verdict), :ascii)]
 }
 
 test "what's proved has each open formula once" {
@@ -183,7 +183,7 @@ test "each proof's faults and open assumptions are listed where they were typed,
   comments = checked.text.lines()
     .filter(line => line.starts_with("#") and not reasons.any(reason => line.starts_with(reason)))
   expect comments.join("\n") == wanted.join("\n")
-  expect checked.has_faults == wanted.any(line => line.starts_with("# Not proved"))
+  expect checked.has_unproved == wanted.any(line => line.starts_with("# Not proved"))
 
   // Each fault has one mark in a drawing, and one on its explanation.
   expect checked.text.count("(!") == 2 * wanted.count(line => line.ends_with("is faulty."))
@@ -204,7 +204,7 @@ test "a character that can't be seen never changes a report without a word" {
   rules = read_rules(classical)
   source = "[P]^1\n------ ->I^1\nP -> P\n"
   wanted = check_all(source, rules, 80)
-  expect not wanted.has_faults
+  expect not wanted.has_unproved
   unseen = chars_with(each("Default_Ignorable_Code_Point", "Format"))
   expect unseen.has('\u{200b}')
   for c in unseen {
@@ -221,7 +221,7 @@ test "a character that can't be seen never changes a report without a word" {
 // Checks one step from `premise` to `conclusion`, under a rule that only repeats a formula.
 fn is_repeat(rule: Str, edge: Str, premise: Str, conclusion: Str) -> Bool {
   rules = read_rules("A\n--- {rule}\nA")
-  not check_all("{premise}\n--- {edge}\n{conclusion}", rules, 80).has_faults
+  not check_all("{premise}\n--- {edge}\n{conclusion}", rules, 80).has_unproved
 }
 
 test "an accent can be part of its letter, or be typed after it" {
@@ -252,4 +252,29 @@ test "spellings that Unicode counts as the same are one name, and one letter" {
   }
 
   expect letters > 12_000
+}
+
+fn ending_under(heading: Str, tree: Str) -> Text {
+  checked = check_all("Lemma x: {heading}\n{tree}", read_rules(classical), 80)
+  last = checked.text.lines().last() else panic("it has a section")
+  expect checked.has_unproved == last.starts_with("# Not proved")
+  last
+}
+
+test "a lemma with a forgotten label isn't proved" {
+  expect ending_under("|- P -> P", "[P]^1\n--- ->I^1\nP -> P") == "# Proved: |- P -> P"
+  expect ending_under("|- P -> P", "[P]^1\n--- ->I\nP -> P")
+    == "# Not proved: the lemma doesn't assume P."
+}
+
+test "a lemma's formulas are compared by structure" {
+  tree = "(P and Q) & R\n--- &E\n(R)"
+  expect ending_under("P & Q & R |- R", tree) == "# Proved: P & Q & R |- R"
+  expect ending_under("P & (Q & R) ⊢ R", tree)
+    == "# Not proved: the lemma doesn't assume P ∧ Q ∧ R."
+}
+
+test "a faulty step is reported before another conclusion, and that before an open assumption" {
+  expect ending_under("|- R", "P | Q\n--- &E\nQ") == "# Not proved: 1 faulty step."
+  expect ending_under("|- R", "P & Q\n--- &E\nQ") == "# Not proved: it ends with Q, and not with R."
 }

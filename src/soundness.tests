@@ -84,7 +84,7 @@ test "whatever is printed as proved agrees with the truth tables" {
     attempt = any_attempt(edit rng, accepted, edit tags)
     checked = report.check_all(attempt.text, rules, 80)
     (_, proved) = checked.text.cut_text("# Proved:")
-    expect checked.has_faults == (proved is none)
+    expect checked.has_unproved == (proved is none)
     expect not checked.text.contains("Warning")
     (assumptions, conclusion) = read_sequent(proved else continue)
     expect conclusion == parse(attempt.conclusion)
@@ -186,7 +186,7 @@ test "a damaged file is checked or refused, and what's checked can be read again
   proof_text = text_of(texts[1])
   rules = read_rules(rules_text) catch Problem(_) { return }
   first = report.check_all(proof_text, rules, 40) catch Problem(_) { return }
-  expect report.check_all(first.text, rules, 40).has_faults == first.has_faults
+  expect report.check_all(first.text, rules, 40).has_unproved == first.has_unproved
   expect proofs.read_proofs(first.text).map(tree => outline(tree))
     == proofs.read_proofs(proof_text).map(tree => outline(tree))
 }
