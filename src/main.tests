@@ -532,3 +532,288 @@ test "a lemma is proved only with its own conclusion, and from its own premises"
       """,
   )
 }
+
+test "a proved lemma is a rule for the proofs after it" with scenarios {
+  expect_report(
+    rules: """
+       [A]                              [A]
+        :                                :
+        B           A -> B    A         _|_       A    ~A
+      ------ ->I    ----------- ->E     --- ~I    ------- ~E
+      A -> B             B              ~A          _|_
+      """,
+    typed: """
+      Lemma MT: A -> B, ~B |- ~A
+      A -> B   [A]^1
+      -------------- ->E
+            B           ~B
+            -------------- ~E
+                 _|_
+                 --- ~I^1
+                 ~A
+
+        Lemma  Con :  A => B|-not B => not A   # contraposition
+
+      A -> B   [~B]^1
+      --------------- MT
+            ~A
+         -------- ->I^1
+         ~B -> ~A
+
+      P & Q -> A
+      -------------- Con
+      ~A -> ~(P & Q)
+      """,
+    exit_code: 0,
+    printed: """
+      # Proof 1, which ends on line 8
+
+      Lemma MT: A -> B, ~B |- ~A
+
+      A -> B   [A]^1
+      -------------- ->E
+            B              ~B
+            ----------------- ~E
+                   _|_
+                   --- ~I^1
+                   ~A
+
+      # Open assumptions:
+      #   A -> B at 2:1
+      #   ~B at 4:19
+      # Proved: A -> B, ~B |- ~A
+
+      # Proof 2, which ends on line 16
+
+      Lemma Con: A -> B |- ~B -> ~A
+
+      A -> B   [~B]^1
+      --------------- MT
+            ~A
+         -------- ->I^1
+         ~B -> ~A
+
+      # Open assumptions:
+      #   A -> B at 12:1
+      # Proved: A -> B |- ~B -> ~A
+
+      # Proof 3, which ends on line 20
+
+        P & Q -> A
+      -------------- Con
+      ~A -> ~(P & Q)
+
+      # Open assumptions:
+      #   P & Q -> A at 18:1
+      # Proved: P & Q -> A |- ~A -> ~(P & Q)
+      """,
+  )
+}
+
+test "a step that relies on a lemma gets the warnings of the lemma's proof" with scenarios {
+  expect_report(
+    rules: """
+      False        A & B       A    B
+      ----- EFQ    ----- &E    ------ &I
+        A            A         A & B
+
+      A | B
+      ----- pick
+        A
+      """,
+    typed: """
+      Lemma any: A & B |- A
+      A & B
+      ----- EFQ
+        A
+
+      Lemma first: A & B | C |- A
+      A & B | C
+      --------- pick
+        A & B
+        ----- any
+          A
+
+      P & Q | R
+      --------- first
+          P
+         --- EFQ
+          S
+
+      Lemma any: A & A |- A
+      A & A
+      ----- &E
+        A
+
+      P & P        P & Q
+      ----- any    ----- any
+        P            P
+      """,
+    exit_code: 0,
+    printed: """
+      # Proof 1, which ends on line 4
+
+      Lemma any: A & B |- A
+
+      A & B
+      ----- EFQ
+        A
+
+      # Open assumptions:
+      #   A & B at 2:1
+      # Warning: EFQ, at 2:1 in the rules, is unsound: it fails when A = false, False = true.
+      # Proved: A & B |- A
+
+      # Proof 2, which ends on line 11
+
+      Lemma first: (A & B) | C |- A
+
+      (A & B) | C
+      ----------- pick
+         A & B
+         ----- any
+           A
+
+      # Open assumptions:
+      #   (A & B) | C at 7:1
+      # Warning: EFQ, at 2:1 in the rules, is unsound: it fails when A = false, False = true.
+      # Warning: pick, at 6:1 in the rules, is unsound: it fails when A = false, B = true.
+      # Proved: (A & B) | C |- A
+
+      # Proof 3, which ends on line 17
+
+      (P & Q) | R
+      ----------- first
+           P
+          --- EFQ
+           S
+
+      # Open assumptions:
+      #   (P & Q) | R at 13:1
+      # Warning: EFQ, at 2:1 in the rules, is unsound: it fails when A = false, False = true.
+      # Warning: pick, at 6:1 in the rules, is unsound: it fails when A = false, B = true.
+      # Proved: (P & Q) | R |- S
+
+      # Proof 4, which ends on line 22
+
+      Lemma any: A & A |- A
+
+      A & A
+      ----- &E
+        A
+
+      # Open assumptions:
+      #   A & A at 20:1
+      # Proved: A & A |- A
+
+      # Proof 5, which ends on line 26
+
+      P & P
+      ----- any
+        P
+
+      # Open assumptions:
+      #   P & P at 24:1
+      # Proved: P & P |- P
+
+      # Proof 6, which ends on line 26
+
+      P & Q
+      ----- any
+        P
+
+      # Open assumptions:
+      #   P & Q at 24:14
+      # Warning: EFQ, at 2:1 in the rules, is unsound: it fails when A = false, False = true.
+      # Proved: P & Q |- P
+      """,
+  )
+}
+
+test "a branch can use what its own proof can, wherever it's typed" with scenarios {
+  expect_report(
+    rules: """
+      A    B       A & B       A & B
+      ------ &I    ----- &E    ----- &E
+      A & B          A           B
+
+       [A]                              [A]
+        :                                :
+        B           A -> B    A         _|_       A    ~A
+      ------ ->I    ----------- ->E     --- ~I    ------- ~E
+      A -> B             B              ~A          _|_
+      """,
+    typed: """
+       P
+      --- twice
+      P & P @early
+
+      Lemma id: ⊢ A -> A
+
+      [A]^1               Q & R
+      ------ ->I^1        ----- &E
+      A -> A                Q
+
+      Lemma twice: A |- A & A
+
+      ------ id
+      Q -> Q @late
+
+      A   A
+      ----- &I
+      A & A
+
+      P & P @early   Q -> Q @late
+      --------------------------- &I
+            P & P & (Q -> Q)
+      """,
+    exit_code: 0,
+    printed: """
+      # Proof 1, which ends on line 9
+
+      Lemma id: ⊢ A → A
+
+      [A]^1
+      ───── ->I^1
+      A → A
+
+      # No assumptions are open.
+      # Proved: ⊢ A → A
+
+      # Proof 2, which ends on line 9
+
+      Q ∧ R
+      ───── &E
+        Q
+
+      # Open assumptions:
+      #   Q ∧ R at 7:21
+      # Proved: Q ∧ R ⊢ Q
+
+      # Proof 3, which ends on line 18
+
+      Lemma twice: A ⊢ A ∧ A
+
+      A   A
+      ───── &I
+      A ∧ A
+
+      # Open assumptions:
+      #   A at 16:1
+      #   A at 16:5
+      # Proved: A ⊢ A ∧ A
+
+      # Proof 4, which ends on line 22
+
+        P
+      ───── twice   ───── id
+      P ∧ P         Q → Q
+      ─────────────────── &I
+        P ∧ P ∧ (Q → Q)
+
+      # Open assumptions:
+      #   P at 1:2
+      # Proved: P ⊢ P ∧ P ∧ (Q → Q)
+      """,
+  )
+}

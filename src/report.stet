@@ -1,5 +1,5 @@
 // Checks each proof in a file, and puts the verdicts into words.
-import ./check { Fault, Verdict, faulty_in, open_in, relies_on }
+import ./check { Fault, Verdict, faulty_in, open_in }
 import ./formula { Formula, Style }
 import ./goals { Outcome, is_proved }
 import ./headings { Heading }
@@ -9,9 +9,13 @@ import ./notation
 import ./redraw { Marks, Pen }
 import ./rules { Rule }
 import ./steps { Part, Reason }
+import ./theory { are_sources, are_stages }
 import ./truth { Row }
 
 pub data Report { text: Text, has_unproved: Bool }
+
+// `lemma` is the rule that the proof gives to those after it, if it proves a lemma.
+data Section { text: Text, is_proved: Bool, lemma: Rule? }
 
 // The line says "Proved" only of a proof that's proved, and then gives its conclusion, and the
 // formulas of its open assumptions and no others.
@@ -66,8 +70,7 @@ spec fn is_sequent(line: Str, given: [Text], conclusion: Formula, style: Style) 
 
 // There's one warning for each rule that the proof relies on, in the rules' order, and no other.
 spec fn are_warnings(lines: [Text], indexes: [Size], tree: Proof, rules: [Rule]) -> Bool {
-  (every index in 0..rules.size { indexes.has(index) == relies_on(tree, rules, index) })
-    and (every i in 1..indexes.size { indexes[i - 1] < indexes[i] })
+  are_sources(indexes, tree, rules)
     and lines.size == indexes.size
     and every i, index in indexes { index < rules.size and is_warning(lines[i], rules[index]) }
 }
@@ -76,7 +79,7 @@ spec fn are_warnings(lines: [Text], indexes: [Size], tree: Proof, rules: [Rule])
 spec fn is_warning(line: Str, rule: Rule) -> Bool {
   opening = "\n# Warning: {rule.name}, at {rule.span.line}:{rule.span.start} in the rules,"
   match rule.soundness {
-    :sound => false
+    :sound | :derived(_) => false
     :untried => line == opening + " has over 16 placeholders, so it wasn't tried."
     :unsound(row) if row.placeholders.is_empty() =>
       line == opening + " is unsound: it always fails."
@@ -114,21 +117,22 @@ spec fn ends_with_outcome(
 // All but the headings and drawings are comments, so the report is itself a file of the same lemmas
 // and proofs.
 pub fn check_all(source: Str, rules: [Rule], width: Int) -> Report {
-  claim if succeeds {
-    proofs.read_proofs(source) returns trees
-      and headings.assign(headings.read_headings(source), trees) returns assigned
-      and result.has_unproved == any i, tree in trees { not is_proved(tree, assigned[i], rules) }
-  }
-
   // The report has a section for each proof, in order, which ends with that proof's own warnings
-  // and outcome.
+  // and outcome, given the rules and the lemmas that are proved before it.
   claim if succeeds {
     proofs.read_proofs(source) returns trees
       and headings.assign(headings.read_headings(source), trees) returns assigned
-      and any parts: List<Text> {
-        result.text == parts.join("\n") and parts.size == trees.size and every i, part in parts {
-          ends_with_outcome(part, trees[i], assigned[i], rules, notation.style_of(source))
-        }
+      and any stages: List<List<Rule>> {
+        are_stages(stages, trees, assigned, rules)
+          and result.has_unproved
+            == (any i, tree in trees { not is_proved(tree, assigned[i], stages[i]) })
+          and any parts: List<Text> {
+            result.text == parts.join("\n")
+              and parts.size == trees.size
+              and every i, part in parts {
+                ends_with_outcome(part, trees[i], assigned[i], stages[i], notation.style_of(source))
+              }
+          }
       }
   }
 
@@ -136,13 +140,11 @@ pub fn check_all(source: Str, rules: [Rule], width: Int) -> Report {
   trees = proofs.read_proofs(source)
   assigned = headings.assign(stated, trees)
   style = notation.style_of(source)
-  var sections = List<Text>(), has_unproved = false, pen = Pen(style, width)
+  var sections = List<Text>(), has_unproved = false, pen = Pen(style, width), usable = copy rules
   for index, tree in trees {
-    invariant sections.size == index
-      and every i, part in sections { ends_with_outcome(part, trees[i], assigned[i], rules, style) }
-
-    section = check_one(tree, assigned[index], index + 1, rules, style, edit pen)
-    if section.has_unproved { has_unproved = true }
+    section = check_one(tree, assigned[index], index + 1, usable, style, edit pen)
+    if not section.is_proved { has_unproved = true }
+    if section.lemma is some(lemma) { usable.push(lemma) }
     sections.push(take section.text)
   }
 
@@ -156,8 +158,8 @@ fn check_one(
   rules: [Rule],
   style: Style,
   edit pen: Pen,
-) -> Report {
-  claim result.has_unproved == not is_proved(tree, goal, rules)
+) -> Section {
+  claim result.is_proved == is_proved(tree, goal, rules)
   claim ends_with_outcome(result.text, tree, goal, rules, style)
 
   // The pen is asked to mark the faulty steps, and no others.
@@ -171,13 +173,18 @@ fn check_one(
   stated: Text = if goal is some(heading) { "{heading.show(style)}\n\n" } else { "" }
   drawing = pen.redraw(tree, marks_of(verdict))
   remarks = describe(verdict, style).join("\n# ")
-  indexes = in_order(verdict.relied_on)
+  indexes = theory.sources_of(verdict.relied_on, rules)
   warnings = indexes.map(index => warning(rules[index]))
   prove are_warnings(warnings, indexes, tree, rules)
   ending = "{warnings.join("")}\n# {last_line(tree, verdict, outcome, style)}\n"
-  Report {
+  Section {
     text: "# {title}\n\n{stated}{drawing}\n# {remarks}{ending}",
-    has_unproved: outcome is not :proved,
+    is_proved: outcome is :proved,
+    lemma: if outcome is :proved and goal is some(heading) {
+      theory.as_rule(heading, indexes)
+    } else {
+      none
+    },
   }
 }
 
@@ -211,19 +218,12 @@ fn describe(verdict: Verdict, style: Style) -> List<Text> {
   lines
 }
 
-fn in_order(indexes: [Size]) -> List<Size> {
-  claim every index: Size { result.has(index) == indexes.has(index) }
-  claim every i in 1..result.size { result[i - 1] < result[i] }
-
-  Set.of(indexes).keys().sorted()
-}
-
 // Gives a whole comment, with the line break before it.
 fn warning(rule: Rule) -> Text {
   claim is_warning(result, rule)
 
   trouble: Text = match rule.soundness {
-    :sound => panic("no step relies on a sound rule")
+    :sound | :derived(_) => panic("a sound rule or a lemma is never warned of")
     :untried => "has over {truth.max_placeholders} placeholders, so it wasn't tried"
     :unsound(row) if row.placeholders.is_empty() => "is unsound: it always fails"
     :unsound(row) => {

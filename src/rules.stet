@@ -5,7 +5,8 @@ import ./notation
 import ./page { Span, Statement }
 import ./truth { Soundness }
 
-// Several rules may have one name, and a step can then follow any of them. `span` is its bar's.
+// Several rules may have one name, and a step can then follow any of them. `span` is its bar's,
+// or for a lemma, its heading's.
 pub type Rule {
   pub readonly name: Text,
   pub readonly span: Span,
@@ -14,14 +15,32 @@ pub type Rule {
   pub readonly soundness: Soundness,
 }
   claim @soundness.is_right_for(@premises, @conclusion)
-  claim @soundness.keeps_to_limit(@premises, @conclusion)
+  claim @soundness is :derived(_) or @soundness.keeps_to_limit(@premises, @conclusion)
 
 // `closable` has the patterns of the assumptions that a step may close above this premise.
 pub data Premise { pattern: Formula, closable: List<Formula> }
 
 // Returns the rules in the order of their bars, by line and then by column.
 pub fn read_rules(text: Str) -> List<Rule> {
+  claim if succeeds {
+    every rule in result { rule.soundness is not :derived(_) }
+  }
+
   figure.read_figures(text).map(drawn => read_rule(drawn))
+}
+
+// `sources` has the index of each unsound or untried rule that the lemma's proof relies on.
+pub fn derived(
+  name: Str,
+  span: Span,
+  premises: [Premise],
+  conclusion: Formula,
+  sources: [Size],
+) -> Rule {
+  proved require sources.size > 0
+    or every truths: List<Text> { truth.holds(premises, conclusion, truths) }
+
+  Rule { name, span, premises, conclusion, soundness: :derived(sources) }
 }
 
 fn read_rule(drawn: Figure) -> Rule {

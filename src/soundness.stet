@@ -84,7 +84,7 @@ proof fn tree_keeps_truth(tree: Proof, rules: [Rule], truths: [Text]) {
     prove is_allowed(step, open, rules)
     prove any rule in rules { is_sound(rule) and allows(rule, step, open) } by {
       prove every rule in rules {
-        if rule.soundness is :sound { is_sound(rule) }
+        if rule.soundness.is_trusted() { is_sound(rule) }
       }
 
       prove if steps.reliance(step, open, rules) is some(index) {

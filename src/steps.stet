@@ -1,4 +1,5 @@
-// Decides whether the rules allow one step, and whether a sound one does.
+// Decides whether the rules allow one step, and whether a sound one does. A proved lemma is one
+// more rule, which counts as sound if its proof has no warning.
 //
 // Here `open` has a list for each of the step's premises, of the assumptions that it rests on.
 import ./matching { Bindings, Demand, Mismatch, fits, meets_all }
@@ -60,7 +61,7 @@ pub spec fn allows(rule: Rule, step: Step, open: [List<Assumption>]) -> Bool {
 // The index of the rule that the step relies on, if there is one.
 pub spec fn reliance(step: Step, open: [List<Assumption>], rules: [Rule]) -> Int? {
   if not is_allowed(step, open, rules) { return none }
-  if any rule in rules { rule.soundness is :sound and allows(rule, step, open) } { return none }
+  if any rule in rules { rule.soundness.is_trusted() and allows(rule, step, open) } { return none }
   rules.find_where(rule => allows(rule, step, open))
 }
 
@@ -74,14 +75,14 @@ pub fn ruling(step: Step, open: [List<Assumption>], rules: [Rule]) -> Ruling {
     if rule.name != step.rule { continue }
 
     // Once a rule allows the step, only a sound one can change the answer.
-    if first is not none and rule.soundness is not :sound { continue }
+    if first is not none and not rule.soundness.is_trusted() { continue }
     if misfit(step, open, rule) is some(reason) {
       misfits.push(Misfit { rule, reason })
       continue
     }
 
     if idle_label(step, open) is some(label) { return :faulty(:idle_label(label)) }
-    if rule.soundness is :sound { return :allowed(none) }
+    if rule.soundness.is_trusted() { return :allowed(none) }
     first = index
   }
 

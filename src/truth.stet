@@ -9,8 +9,13 @@ part lemmas/truth
 
 pub const max_placeholders = 16
 
-// An unsound rule comes with the first row that it fails on.
-pub type Soundness = sound | unsound(Row) | untried
+// An unsound rule comes with the first row that it fails on. A lemma is `derived`, and is never
+// tried. It comes with the indexes of the unsound and untried rules that its proof relies on.
+pub type Soundness = sound | unsound(Row) | untried | derived(sources: List<Size>)
+
+pub fn Soundness.is_trusted(self) -> Bool {
+  self is :sound or (self is :derived(sources) and sources.is_empty())
+}
 
 // All of a rule's placeholders, sorted by code point, and those of them that are true.
 pub data Row { placeholders: List<Text>, truths: List<Text> }
@@ -72,6 +77,8 @@ pub spec fn Soundness.is_right_for(self, premises: [Premise], conclusion: Formul
     :unsound(row) => not holds(premises, conclusion, row.truths)
       and are_placeholders(row.placeholders, premises, conclusion)
     :untried => true
+    :derived(sources) => sources.size > 0
+      or every truths: List<Text> { holds(premises, conclusion, truths) }
   }
 }
 
@@ -86,7 +93,7 @@ pub spec fn Soundness.keeps_to_limit(self, premises: [Premise], conclusion: Form
 
 pub fn soundness_of(premises: [Premise], conclusion: Formula) -> Soundness {
   claim result.is_right_for(premises, conclusion)
-  claim result.keeps_to_limit(premises, conclusion)
+  claim result is not :derived(_) and result.keeps_to_limit(premises, conclusion)
 
   names = placeholders_of(premises, conclusion)
   if names.size > max_placeholders { return :untried }
