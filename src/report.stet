@@ -17,6 +17,9 @@ pub data Report { text: Text, has_unproved: Bool }
 // `lemma` is the rule that the proof gives to those after it, if it proves a lemma.
 data Section { text: Text, is_proved: Bool, lemma: Rule? }
 
+// The lemmas that a proof can't use, by name and in order.
+type Unproved = Map<Text, List<Heading>>
+
 // The line says "Proved" only of a proof that's proved, and then gives its conclusion, and the
 // formulas of its open assumptions and no others.
 spec fn is_outcome(line: Str, tree: Proof, goal: Heading?, rules: [Rule], style: Style) -> Bool {
@@ -140,11 +143,16 @@ pub fn check_all(source: Str, rules: [Rule], width: Int) -> Report {
   trees = proofs.read_proofs(source)
   assigned = headings.assign(stated, trees)
   style = notation.style_of(source)
-  var sections = List<Text>(), has_unproved = false, pen = Pen(style, width), usable = copy rules
+  var sections = List<Text>(), has_unproved = false, pen = Pen(style, width)
+  var usable = copy rules, unproved = stated.group_by(heading => copy heading.name)
   for index, tree in trees {
-    section = check_one(tree, assigned[index], index + 1, usable, style, edit pen)
+    section = check_one(tree, assigned[index], index + 1, usable, unproved, style, edit pen)
     if not section.is_proved { has_unproved = true }
-    if section.lemma is some(lemma) { usable.push(lemma) }
+    if section.lemma is some(lemma) {
+      unproved[lemma.name].retain(heading => heading.span != lemma.span)
+      usable.push(lemma)
+    }
+
     sections.push(take section.text)
   }
 
@@ -156,6 +164,7 @@ fn check_one(
   goal: Heading?,
   number: Int,
   rules: [Rule],
+  unproved: Unproved,
   style: Style,
   edit pen: Pen,
 ) -> Section {
@@ -172,7 +181,7 @@ fn check_one(
   title = "Proof {number}, which ends on line {tree.last_line()}"
   stated: Text = if goal is some(heading) { "{heading.show(style)}\n\n" } else { "" }
   drawing = pen.redraw(tree, marks_of(verdict))
-  remarks = describe(verdict, style).join("\n# ")
+  remarks = describe(verdict, unproved, style).join("\n# ")
   indexes = theory.sources_of(verdict.relied_on, rules)
   warnings = indexes.map(index => warning(rules[index]))
   prove are_warnings(warnings, indexes, tree, rules)
@@ -202,11 +211,11 @@ fn marks_of(verdict: Verdict) -> Marks {
 }
 
 // Explains each fault, and lists the open assumptions.
-fn describe(verdict: Verdict, style: Style) -> List<Text> {
+fn describe(verdict: Verdict, unproved: Unproved, style: Style) -> List<Text> {
   var lines = List<Text>()
   for index, fault in verdict.faults {
     lines.push("{page.mark(index + 1)} The step at {place(fault.span)} is faulty.")
-    for line in explain(fault, style) { lines.push("  {line}") }
+    for line in explain(fault, unproved.get(fault.rule) else [], style) { lines.push("  {line}") }
   }
 
   lines.push(if verdict.open.is_empty() { "No assumptions are open." } else { "Open assumptions:" })
@@ -259,9 +268,10 @@ fn sequent(given: [Text], conclusion: Formula, style: Style) -> Text {
   "Proved: {left}{style.turnstile} {conclusion.show(style)}"
 }
 
-fn explain(fault: Fault, style: Style) -> List<Text> {
-  match fault.objection {
-    :unknown_rule => ["No rule is named {fault.rule}."]
+// `unproved` has the lemmas of the step's name that its proof can't use.
+fn explain(fault: Fault, unproved: [Heading], style: Style) -> List<Text> {
+  reasons: List<Text> = match fault.objection {
+    :unknown_rule => if unproved.is_empty() { ["No rule is named {fault.rule}."] } else { [] }
     :idle_label(label) => [
       "No open assumption above it has the label {label}, and it can't close any on another branch.",
       "If it's meant to close nothing, leave the label off.",
@@ -270,6 +280,10 @@ fn explain(fault: Fault, style: Style) -> List<Text> {
       misfit => "{summary(misfit.rule, style)}, but {why_not(misfit.rule, misfit.reason, style)}."
     )
   }
+
+  reasons + unproved.map(
+    lemma => "Lemma {lemma.name}, on line {lemma.span.line}, isn't proved before this proof."
+  )
 }
 
 fn summary(rule: Rule, style: Style) -> Text {

@@ -8,7 +8,8 @@ fn described(premises: Str, edge: Str, conclusion: Str) -> List<Text> {
   [tree] = proofs.read_proofs("{premises}\n{"-".repeat(40)} {edge}\n{conclusion}")
     else panic("it's one step")
   verdict = check.check(tree, read_rules(classical))
-  describe(verdict, :ascii) + [last_line(tree, verdict, goals.outcome(tree, none, verdict), :ascii)]
+  describe(verdict, Map(), :ascii)
+    + [last_line(tree, verdict, goals.outcome(tree, none, verdict), :ascii)]
 }
 
 test "what's proved has each open formula once" {
@@ -300,4 +301,23 @@ test "a lemma with no warning counts as sound, and any other comes after all of 
   lemma = "Lemma b: A & B |- A\nA & B\n--- {by}\nA"
   wanted: List<Text> = if by == "a" { ["b"] } else { [] }
   expect warnings_of_last(rules, [lemma, "P & Q\n--- b\nP"]) == wanted
+}
+
+test "any fault's explanation ends with each lemma of its name that can't be used" {
+  typed = [
+    "Lemma x: A |- B",
+    "A & A\n--- &E\nA",
+    "Lemma x: A & B |- A",
+    "A & B\n--- &E\nA",
+    "Lemma x: P & Q |- P",
+    "P & Q\n--- x^1\nP",
+  ]
+  expect check_all(typed.join("\n"), read_rules(classical), 80).text.contains(
+    [
+      "#   If it's meant to close nothing, leave the label off.",
+      "#   Lemma x, on line 1, isn't proved before this proof.",
+      "#   Lemma x, on line 9, isn't proved before this proof.",
+      "# Open assumptions:",
+    ].join("\n")
+  )
 }
