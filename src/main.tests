@@ -111,6 +111,10 @@ test "a faulty proof can't hide in a comment whose line ends with a lone CR" wit
   })
 }
 
+fn last_lines(output: Str) -> List<Str> {
+  output.lines().filter(line => line.starts_with("# Proved") or line.starts_with("# Not proved"))
+}
+
 // Each text is given without its last line ending.
 fn expect_report(rules: Str, typed: Str, exit_code: u8, printed: Str) {
   with_tool(() => {
@@ -121,6 +125,7 @@ fn expect_report(rules: Str, typed: Str, exit_code: u8, printed: Str) {
     // The report is still a file of the same proofs.
     again = run_command("my.rules", input: printed)
     expect again.exit_code == exit_code and drawings(again.stdout) == drawings(printed)
+    expect last_lines(again.stdout) == last_lines(printed)
   })
 }
 

@@ -146,6 +146,60 @@ test "with slips in the rules, each false result has a warning, and each warning
   expect false_results > 100 and unwarned > 100
 }
 
+// Gives each heading and last line of a report.
+fn results_in(printed: Str) -> List<Str> {
+  printed.lines()
+    .filter(line => ["Lemma", "# Proved", "# Not proved"].any(start => line.starts_with(start)))
+}
+
+// Builds up a file of lemmas at random. Most of the attempts that aren't proved are left out.
+fn any_thesis(edit rng: random.Rng, rules: [Rule]) -> Text {
+  var text = "", tags = 0
+  for _ in 0..300 {
+    attempt = any_attempt(edit rng, [], edit tags)
+    [premises, bar, conclusion] = attempt.text.lines() else panic("it's one step")
+
+    // A lemma shares its name with a rule, so later attempts use it without meaning to.
+    name = edges[rng.below(2)][0]
+    given = premises.split_text("  ").filter(each => not each.is_empty() and rng.below(8) > 0)
+    listed = given.map(each => each.trim_prefix("[").cut(']').0).join(", ")
+    longer = "{text}Lemma {name}: {listed} |- {conclusion}\n{premises}\n{bar}\n{conclusion}\n"
+    if rng.below(30) == 0
+        or last_section(report.check_all(longer, rules, 80).text).contains("# Proved") {
+      text = longer
+    }
+  }
+
+  text
+}
+
+fn last_section(printed: Str) -> Str {
+  printed.cut_last_text("# Proof ").1 else panic("it has one")
+}
+
+test "through any lemmas, each false result has a warning, and the report checks the same again" {
+  var rng = random.new(1), false_results = 0, by_lemma = 0
+  for round in 0..40 {
+    rules = read_rules(if round == 0 { classical } else { with_slips(edit rng) })
+    printed = report.check_all(any_thesis(edit rng, rules), rules, 1 + rng.below(40)).text
+    expect results_in(report.check_all(printed, rules, 80).text) == results_in(printed)
+    for section in printed.split_text("\n\n# Proof ") {
+      (assumptions, conclusion) = read_sequent(section.cut_text("# Proved:").1 else continue)
+      warnings = section.lines().filter(line => line.starts_with("# Warning"))
+      expect warnings.all(warning => shows_a_failure(warning, rules))
+      if not is_valid(assumptions, conclusion) {
+        expect not warnings.is_empty()
+        false_results += 1
+      }
+
+      alone = section.cut('\n').1 else panic("it has a drawing")
+      if report.check_all(alone, rules, 80).has_unproved { by_lemma += 1 }
+    }
+  }
+
+  expect false_results > 20 and by_lemma > 20
+}
+
 const damage = [
   "",
   " ",

@@ -1,0 +1,112 @@
+// Compares the report with a plain model of lemmas, on proofs whose formulas are all letters.
+import random
+import ./report
+import ./rules { read_rules }
+
+// `same` is sound, and the other two let any formula follow from any other.
+const student_rules = "A\n--- first\nB\n\nA\n--- second\nB\n\nA\n--- same\nA"
+
+type Name = first | second | same | extra
+type Letter = p | q
+
+// A proof goes from `start` through each of its steps. A goal has a name, premises and a
+// conclusion.
+data Typed { goal: (Name, List<Letter>, Letter)?, start: Letter, steps: [(Name, Letter); 2] }
+
+// A rule or a proved lemma, with the names of the rules that it brings a warning for.
+data Known { name: Name, premises: List<Letter>, conclusion: Letter, warnings: List<Name> }
+
+fn Known.allows(self, name: Name, from: Letter, to: Letter) -> Bool {
+  @name == name and @premises.size == 1 and (@premises[0] != @conclusion or from == to)
+}
+
+// Each proof takes seven lines, of which the first is its heading or is blank.
+fn Typed.text(self) -> Text {
+  var text = ""
+  if @goal is some((name, premises, conclusion)) {
+    text = "Lemma {name.name}: {premises.map(each => each.name).join(",")} |- {conclusion.name}"
+  }
+
+  text.add("\n{@start.name}\n")
+  for (name, letter) in @steps { text.add("--- {name.name}\n{letter.name}\n") }
+  text
+}
+
+// Gives each proof's lines on lemmas that it can't use, its warnings and whether it's proved.
+fn model(file: [Typed]) -> List<Text> {
+  var lines = List<Text>()
+  var proved = List<Int>()
+  var known: List<Known> = [
+    Known { name: :first, premises: [:p], conclusion: :q, warnings: [:first] },
+    Known { name: :second, premises: [:p], conclusion: :q, warnings: [:second] },
+    Known { name: :same, premises: [:p], conclusion: :p, warnings: [] },
+  ]
+  for index, typed in file {
+    var reached = typed.start, warnings = List<Name>(), is_proved = true
+    for (name, letter) in typed.steps {
+      allowing = known.filter(rule => rule.allows(name, reached, letter))
+      reached = letter
+      if not allowing.is_empty() {
+        if allowing.all(rule => not rule.warnings.is_empty()) {
+          warnings.extend(allowing[0].warnings)
+        }
+
+        continue
+      }
+
+      is_proved = false
+      for at, other in file {
+        if other.goal is some(goal) and goal.0 == name and not proved.has(at) {
+          lines.push("#   Lemma {name.name}, on line {7 * at + 1},")
+        }
+      }
+    }
+
+    if typed.goal is some((name, premises, conclusion)) {
+      is_proved = is_proved and reached == conclusion and premises.has(typed.start)
+      if is_proved {
+        proved.push(index)
+        known.push(Known { name, premises, conclusion, warnings })
+      }
+    }
+
+    for name in Name.all {
+      if warnings.has(name) { lines.push("# Warning: {name.name},") }
+    }
+
+    lines.push(if is_proved { "# Proved" } else { "# Not proved" })
+  }
+
+  lines
+}
+
+fn any_name(edit rng: random.Rng) -> Name { Name.all[rng.below(4)] }
+
+fn any_letter(edit rng: random.Rng) -> Letter { Letter.all[rng.below(2)] }
+
+// Most goals are those that the proof reaches, so that lemmas get to build on each other.
+fn any_typed(edit rng: random.Rng) -> Typed {
+  start = any_letter(edit rng)
+  steps = [(any_name(edit rng), any_letter(edit rng)), (any_name(edit rng), any_letter(edit rng))]
+  name = any_name(edit rng)
+  goal: (Name, List<Letter>, Letter)? = match rng.below(5) {
+    0 => none
+    1 => (name, List.filled_by(rng.below(3), _ => any_letter(edit rng)), any_letter(edit rng))
+    else => (name, [start], steps[1].1)
+  }
+
+  Typed { goal, start, steps }
+}
+
+test "lemmas are proved, used and warned of as in the model" (seed: u64) {
+  var rng = random.new(seed)
+  file = List.filled_by(12, _ => any_typed(edit rng))
+  checked =
+    report.check_all(file.map(typed => typed.text()).join("\n"), read_rules(student_rules), 80)
+  starts = ["#   Lemma", "# Warning", "# Proved", "# Not proved"]
+  lines = checked.text.lines().filter(line => starts.any(start => line.starts_with(start)))
+  wanted = model(file)
+  expect lines.size == wanted.size
+  for index, line in lines { expect line.starts_with(wanted[index]) }
+  expect checked.has_unproved == wanted.has("# Not proved")
+}
