@@ -6,12 +6,13 @@ examples=$(dirname "$0")/../examples
 rules=$examples/classical.rules
 
 # Checks a file against $rules, saves the output in `out`, and checks the exit code.
-# No run needs more than a second or so, and one that takes 20 s of processor time is killed.
+# No run needs more than a second or so, and one that takes $seconds of processor time is killed.
+seconds=20
 check() {
   expected_code=$1
   shift
   code=0
-  (ulimit -t 20; exec "$PROGRAM" "$rules" "$@") > out 2> err || code=$?
+  (ulimit -t "$seconds"; exec "$PROGRAM" "$rules" "$@") > out 2> err || code=$?
   if [ "$code" != "$expected_code" ]; then
     echo "$*: expected exit code $expected_code, but got $code: $(cat err)"
     exit 1
@@ -105,3 +106,29 @@ awk 'BEGIN { for (i = 0; i < 10000; i++) print "_|_\n--- flip\n~P\n--- keep\n~P\
 check 0 many
 [ "$(grep -c '^# Warning: flip, at 10:1 .* A = true, .* P = true[.]$' out)" = 10000 ]
 [ "$(grep -c ' = false' out)" = 0 ]
+
+# A chain of 2,000 lemmas, each using the one before it twice, has two seconds. The first relies on
+# a sound rule, on an unsound one, or on none that exists.
+rules=chain.rules
+printf 'A\n--- sound\nA\n\nA\n--- unsound\nB\n' > "$rules"
+seconds=2
+chain_from() {
+  awk -v first="$1" 'BEGIN {
+    print "Lemma L1: A |- A\nA\n--- " first "\nA"
+    for (i = 1; i < 2000; i++) printf "Lemma L%d: A |- A\nA\n--- L%d\nA\n--- L%d\nA\n", i + 1, i, i
+  }' > lemmas
+}
+
+chain_from sound
+check 0 lemmas
+[ "$(grep -c '^# Proved: A |- A$' out)" = 2000 ]
+[ "$(grep -c Warning out)" = 0 ]
+
+chain_from unsound
+check 0 lemmas
+[ "$(grep -c '^# Warning: unsound, at 6:1 ' out)" = 2000 ]
+
+chain_from missing
+check 1 lemmas
+[ "$(grep -c '^# Not proved' out)" = 2000 ]
+[ "$(grep -c "isn't proved before this proof" out)" = 3998 ]
