@@ -13,6 +13,8 @@ pub type Outcome =
   | not_assumed(open: List<Assumption>)
 
 pub spec fn is_proved(tree: Proof, goal: Heading?, rules: [Rule]) -> Bool {
+  opaque
+
   heading = goal else return faulty_in(tree, rules).size == 0
   faulty_in(tree, rules).size == 0
     and tree.formula() == heading.conclusion

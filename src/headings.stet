@@ -36,7 +36,12 @@ pub fn assign(headings: [Heading], trees: [Proof]) -> List<Heading?> {
   claim if succeeds { are_assigned(result, headings, trees) }
 
   var assigned = List<Heading?>(), next: Size = 0
-  for tree in trees {
+  for done, tree in trees {
+    invariant next <= headings.size and are_assigned(assigned, headings[..next], trees[..done])
+    invariant if next < headings.size {
+      every earlier in trees[..done] { earlier.last_line() <= headings[next].span.line }
+    }
+
     if headings.get(next) is not some(heading) or tree.last_line() <= heading.span.line {
       assigned.push(none)
       continue

@@ -8,8 +8,9 @@ import ./proofs { Assumption, Proof }
 import ./notation
 import ./redraw { Marks, Pen }
 import ./rules { Rule }
+import ./soundness
 import ./steps { Part, Reason }
-import ./theory { are_sources, are_stages }
+import ./theory { Stages, are_sources, are_stages, is_rule_for }
 import ./truth { Row }
 
 pub data Report { text: Text, has_unproved: Bool }
@@ -23,9 +24,16 @@ type Unproved = Map<Text, List<Heading>>
 // The line says "Proved" only of a proof that's proved, and then gives its conclusion, and the
 // formulas of its open assumptions and no others.
 spec fn is_outcome(line: Str, tree: Proof, goal: Heading?, rules: [Rule], style: Style) -> Bool {
+  opaque
+
   if faulty_in(tree, rules).size > 0 { return is_denial(line) }
   if goal is some(heading) and not is_proved(tree, goal, rules) {
-    return is_shortfall(line, tree.formula(), open_in(tree, rules), heading, style)
+    if tree.formula() != heading.conclusion {
+      return is_contrast(line, tree.formula(), heading.conclusion, style)
+    }
+
+    extra = open_in(tree, rules).filter(each => not heading.premises.has(each.formula))
+    return lists_extra(line, extra, style)
   }
 
   any given: List<Text> {
@@ -34,23 +42,14 @@ spec fn is_outcome(line: Str, tree: Proof, goal: Heading?, rules: [Rule], style:
   }
 }
 
-// The line gives both conclusions if they differ, and otherwise the open formulas that aren't among
-// the lemma's premises.
-spec fn is_shortfall(
-  line: Str,
-  reached: Formula,
-  open: [Assumption],
-  goal: Heading,
-  style: Style,
-) -> Bool {
-  if reached != goal.conclusion {
-    return line
-      == "Not proved: it ends with {reached.show(style)}, and not with {goal.conclusion.show(style)}."
-  }
+spec fn is_contrast(line: Str, reached: Formula, wanted: Formula, style: Style) -> Bool {
+  line == "Not proved: it ends with {reached.show(style)}, and not with {wanted.show(style)}."
+}
 
-  any extra: List<Text> {
-    are_formulas_of(extra, open.filter(each => not goal.premises.has(each.formula)), style)
-      and line == "Not proved: the lemma doesn't assume {extra.join(", ")}."
+spec fn lists_extra(line: Str, extra: [Assumption], style: Style) -> Bool {
+  any shown: List<Text> {
+    are_formulas_of(shown, extra, style)
+      and line == "Not proved: the lemma doesn't assume {shown.join(", ")}."
   }
 }
 
@@ -73,6 +72,8 @@ spec fn is_sequent(line: Str, given: [Text], conclusion: Formula, style: Style) 
 
 // There's one warning for each rule that the proof relies on, in the rules' order, and no other.
 spec fn are_warnings(lines: [Text], indexes: [Size], tree: Proof, rules: [Rule]) -> Bool {
+  opaque
+
   are_sources(indexes, tree, rules)
     and lines.size == indexes.size
     and every i, index in indexes { index < rules.size and is_warning(lines[i], rules[index]) }
@@ -117,25 +118,36 @@ spec fn ends_with_outcome(
   }
 }
 
+// The report has a section for each proof, in order, which ends with that proof's own warnings and
+// outcome.
+spec fn Report.is_of(
+  self,
+  trees: [Proof],
+  assigned: [Heading?],
+  stages: Stages,
+  style: Style,
+) -> Bool {
+  assigned.size == trees.size
+    and stages.usable.size > trees.size
+    and @has_unproved
+      == (any i, tree in trees { not is_proved(tree, assigned[i], stages.usable[i]) })
+    and any parts: List<Text> {
+      @text == parts.join("\n") and parts.size == trees.size and every i, part in parts {
+        ends_with_outcome(part, trees[i], assigned[i], stages.usable[i], style)
+      }
+    }
+}
+
 // All but the headings and drawings are comments, so the report is itself a file of the same lemmas
 // and proofs.
 pub fn check_all(source: Str, rules: [Rule], width: Int) -> Report {
-  // The report has a section for each proof, in order, which ends with that proof's own warnings
-  // and outcome, given the rules and the lemmas that are proved before it.
+  // Each proof is judged by the rules and the lemmas that are proved before it.
   claim if succeeds {
     proofs.read_proofs(source) returns trees
       and headings.assign(headings.read_headings(source), trees) returns assigned
-      and any stages: List<List<Rule>> {
+      and any stages: Stages {
         are_stages(stages, trees, assigned, rules)
-          and result.has_unproved
-            == (any i, tree in trees { not is_proved(tree, assigned[i], stages[i]) })
-          and any parts: List<Text> {
-            result.text == parts.join("\n")
-              and parts.size == trees.size
-              and every i, part in parts {
-                ends_with_outcome(part, trees[i], assigned[i], stages[i], notation.style_of(source))
-              }
-          }
+          and result.is_of(trees, assigned, stages, notation.style_of(source))
       }
   }
 
@@ -145,7 +157,18 @@ pub fn check_all(source: Str, rules: [Rule], width: Int) -> Report {
   style = notation.style_of(source)
   var sections = List<Text>(), has_unproved = false, pen = Pen(style, width)
   var usable = copy rules, unproved = stated.group_by(heading => copy heading.name)
+  spec var stages: List<List<Rule>> = [usable]
   for index, tree in trees {
+    invariant stages.size == index + 1 and stages[0] == rules and stages[index] == usable
+    invariant every i in 0..index {
+      theory.is_next_stage(stages[i + 1], stages[i], trees[i], assigned[i])
+    }
+
+    invariant has_unproved == any i in 0..index { not is_proved(trees[i], assigned[i], stages[i]) }
+    invariant sections.size == index and every i, part in sections {
+      ends_with_outcome(part, trees[i], assigned[i], stages[i], style)
+    }
+
     section = check_one(tree, assigned[index], index + 1, usable, unproved, style, edit pen)
     if not section.is_proved { has_unproved = true }
     if section.lemma is some(lemma) {
@@ -154,9 +177,14 @@ pub fn check_all(source: Str, rules: [Rule], width: Int) -> Report {
     }
 
     sections.push(take section.text)
+    prove theory.is_next_stage(usable, stages[index], tree, assigned[index])
+    spec stages = stages + [usable]
   }
 
-  Report { text: sections.join("\n"), has_unproved }
+  prove are_stages(Stages { usable: stages }, trees, assigned, rules)
+  report = Report { text: sections.join("\n"), has_unproved }
+  prove report.is_of(trees, assigned, Stages { usable: stages }, style)
+  report
 }
 
 fn check_one(
@@ -170,6 +198,11 @@ fn check_one(
 ) -> Section {
   claim result.is_proved == is_proved(tree, goal, rules)
   claim ends_with_outcome(result.text, tree, goal, rules, style)
+  claim if goal is some(heading) and result.is_proved {
+    result.lemma is some(lemma) and is_rule_for(lemma, heading, tree, rules)
+  } else {
+    result.lemma is none
+  }
 
   // The pen is asked to mark the faulty steps, and no others.
   claim before Pen.redraw(_, drawn, marks) {
@@ -185,11 +218,18 @@ fn check_one(
   indexes = theory.sources_of(verdict.relied_on, rules)
   warnings = indexes.map(index => warning(rules[index]))
   prove are_warnings(warnings, indexes, tree, rules)
-  ending = "{warnings.join("")}\n# {last_line(tree, verdict, outcome, style)}\n"
+  line = last_line(tree, verdict, outcome, style)
+  prove is_outcome(line, tree, goal, rules, style)
+  ending = "{warnings.join("")}\n# {line}\n"
+  text = "# {title}\n\n{stated}{drawing}\n# {remarks}{ending}"
+  prove text.ends_with("\n# {line}\n")
+  prove text.ends_with("{warnings.join("")}\n# {line}\n")
+  prove ends_with_outcome(text, tree, goal, rules, style)
   Section {
-    text: "# {title}\n\n{stated}{drawing}\n# {remarks}{ending}",
+    text,
     is_proved: outcome is :proved,
     lemma: if outcome is :proved and goal is some(heading) {
+      proof if indexes.is_empty() { soundness.lemma_is_valid(heading, tree, rules) }
       theory.as_rule(heading, indexes)
     } else {
       none
@@ -245,6 +285,16 @@ fn warning(rule: Rule) -> Text {
 }
 
 fn last_line(tree: Proof, verdict: Verdict, outcome: Outcome, style: Style) -> Text {
+  claim match outcome {
+    :proved => any given: List<Text> {
+      are_formulas_of(given, verdict.open, style)
+        and is_sequent(result, given, tree.formula(), style)
+    }
+    :faulty(_) => is_denial(result)
+    :other_conclusion(wanted) => is_contrast(result, tree.formula(), wanted, style)
+    :not_assumed(extra) => lists_extra(result, extra, style)
+  }
+
   match outcome {
     :proved => sequent(shown_once(verdict.open, style), tree.formula(), style)
     :faulty(count) => "Not proved: {count.with_noun("faulty step", "faulty steps")}."

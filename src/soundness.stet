@@ -1,10 +1,13 @@
 // What must never happen, stated without looking at how steps are matched. None of this runs.
 import ./check { check, faulty_in, open_in, relies_on }
 import ./formula { Formula }
+import ./goals { is_proved }
+import ./headings { Heading }
 import ./matching { Bindings, fits }
 import ./proofs { Assumption, Proof }
 import ./rules { Rule }
 import ./steps { allows, is_allowed, is_instance }
+import ./theory { rests_on }
 import ./truth { holds, is_true }
 
 // The assumption is in the proof, and no step on the way down from it has its label.
@@ -36,6 +39,10 @@ spec fn relies_on_nothing(tree: Proof, rules: [Rule]) -> Bool {
   every index in 0..rules.size { not relies_on(tree, rules, index) }
 }
 
+pub spec fn has_no_warning(tree: Proof, rules: [Rule]) -> Bool {
+  every index: Size { not rests_on(tree, rules, index) }
+}
+
 // With sound rules, a proof that has no faults never leads from true assumptions to a false
 // conclusion.
 pub proof fn what_is_proved_follows(tree: Proof, rules: [Rule], truths: [Text]) {
@@ -48,11 +55,23 @@ pub proof fn what_is_proved_follows(tree: Proof, rules: [Rule], truths: [Text]) 
 
 // Whatever the rules are, nor does one that has no faults and no rule to be warned of.
 pub proof fn what_is_not_warned_of_follows(tree: Proof, rules: [Rule], truths: [Text]) {
-  require check(tree, rules).faults.is_empty(), check(tree, rules).relied_on.is_empty()
+  require check(tree, rules).faults.is_empty(), has_no_warning(tree, rules)
   require every assumption in check(tree, rules).open { is_true(assumption.formula, truths) }
   claim is_true(tree.formula(), truths)
 
+  no_warning_no_reliance(tree, rules)
   tree_keeps_truth(tree, rules, truths)
+}
+
+// So a lemma that's proved with no warning can count as a sound rule.
+pub proof fn lemma_is_valid(heading: Heading, tree: Proof, rules: [Rule]) {
+  require is_proved(tree, heading, rules), are_sound(rules) or has_no_warning(tree, rules)
+  claim theory.is_valid(heading)
+
+  if has_no_warning(tree, rules) { no_warning_no_reliance(tree, rules) }
+  prove every truths: List<Text> { follows(tree, open_in(tree, rules), truths) } by {
+    tree_keeps_truth(tree, rules, truths)
+  }
 }
 
 // The rest of this file proves those, by induction on the tree.
@@ -65,6 +84,31 @@ proof fn stays_open(assumption: Assumption, tree: Proof, rules: [Rule]) {
       if has_no_closer(assumption, premise) { open_in(premise, rules).has(assumption) }
     } by {
       stays_open(assumption, premise, rules)
+    }
+  }
+}
+
+proof fn no_warning_no_reliance(tree: Proof, rules: [Rule]) {
+  require has_no_warning(tree, rules)
+  claim relies_on_nothing(tree, rules)
+
+  prove every used in 0..rules.size { not relies_on(tree, rules, used) } by {
+    if rules[used].soundness.is_trusted() { only_doubt_is_relied_on(tree, rules, used) }
+    if rules[used].soundness is :derived(sources) {
+      prove sources.size == 0 or not rests_on(tree, rules, sources[0])
+    } else {
+      prove not rests_on(tree, rules, used)
+    }
+  }
+}
+
+proof fn only_doubt_is_relied_on(tree: Proof, rules: [Rule], used: Int) {
+  require 0 <= used < rules.size, rules[used].soundness.is_trusted()
+  claim not relies_on(tree, rules, used)
+
+  if tree is :step(step) {
+    prove every premise in step.premises { not relies_on(premise, rules, used) } by {
+      only_doubt_is_relied_on(premise, rules, used)
     }
   }
 }
