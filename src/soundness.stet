@@ -7,7 +7,7 @@ import ./matching { Bindings, fits }
 import ./proofs { Assumption, Proof }
 import ./rules { Rule }
 import ./steps { allows, is_allowed, is_instance }
-import ./theory { rests_on }
+import ./theory { Stages, are_stages, rests_on }
 import ./truth { holds, is_true }
 
 // The assumption is in the proof, and no step on the way down from it has its label.
@@ -71,6 +71,35 @@ pub proof fn lemma_is_valid(heading: Heading, tree: Proof, rules: [Rule]) {
   if has_no_warning(tree, rules) { no_warning_no_reliance(tree, rules) }
   prove every truths: List<Text> { follows(tree, open_in(tree, rules), truths) } by {
     tree_keeps_truth(tree, rules, truths)
+  }
+}
+
+// If the student's rules are sound, then so is every lemma, even where a rule wasn't tried.
+pub proof fn lemmas_stay_sound(
+  stages: Stages,
+  trees: [Proof],
+  goals: [Heading?],
+  rules: [Rule],
+  index: Int,
+) {
+  require are_sound(rules), are_stages(stages, trees, goals, rules), 0 <= index < trees.size
+  claim are_sound(stages.usable[index])
+  decreases index
+
+  if index > 0 {
+    lemmas_stay_sound(stages, trees, goals, rules, index - 1)
+    usable = stages.usable[index - 1]
+    prove theory.is_next_stage(stages.usable[index], usable, trees[index - 1], goals[index - 1])
+    if goals[index - 1] is some(heading) and is_proved(trees[index - 1], heading, usable) {
+      prove every truths: List<Text> {
+        follows(trees[index - 1], open_in(trees[index - 1], usable), truths)
+      } by {
+        tree_keeps_truth(trees[index - 1], usable, truths)
+      }
+
+      prove theory.is_valid(heading)
+      prove is_sound(stages.usable[index][usable.size])
+    }
   }
 }
 
