@@ -37,6 +37,7 @@ pub fn assign(headings: [Heading], trees: [Proof]) -> List<Heading?> {
 
   var assigned = List<Heading?>(), next: Size = 0
   for done, tree in trees {
+    // The headings so far each have their proof, and no proof so far ends below the next.
     invariant next <= headings.size and are_assigned(assigned, headings[..next], trees[..done])
     invariant if next < headings.size {
       every earlier in trees[..done] { earlier.last_line() <= headings[next].span.line }

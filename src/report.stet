@@ -177,7 +177,6 @@ pub fn check_all(source: Str, rules: [Rule], width: Int) -> Report {
     }
 
     sections.push(take section.text)
-    prove theory.is_next_stage(usable, stages[index], tree, assigned[index])
     spec stages = stages + [usable]
   }
 
@@ -223,7 +222,6 @@ fn check_one(
   ending = "{warnings.join("")}\n# {line}\n"
   text = "# {title}\n\n{stated}{drawing}\n# {remarks}{ending}"
   prove text.ends_with("\n# {line}\n")
-  prove text.ends_with("{warnings.join("")}\n# {line}\n")
   prove ends_with_outcome(text, tree, goal, rules, style)
   Section {
     text,

@@ -122,22 +122,8 @@ proof fn no_warning_no_reliance(tree: Proof, rules: [Rule]) {
   claim relies_on_nothing(tree, rules)
 
   prove every used in 0..rules.size { not relies_on(tree, rules, used) } by {
-    if rules[used].soundness.is_trusted() { only_doubt_is_relied_on(tree, rules, used) }
     if rules[used].soundness is :derived(sources) {
       prove sources.size == 0 or not rests_on(tree, rules, sources[0])
-    } else {
-      prove not rests_on(tree, rules, used)
-    }
-  }
-}
-
-proof fn only_doubt_is_relied_on(tree: Proof, rules: [Rule], used: Int) {
-  require 0 <= used < rules.size, rules[used].soundness.is_trusted()
-  claim not relies_on(tree, rules, used)
-
-  if tree is :step(step) {
-    prove every premise in step.premises { not relies_on(premise, rules, used) } by {
-      only_doubt_is_relied_on(premise, rules, used)
     }
   }
 }

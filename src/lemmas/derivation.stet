@@ -59,7 +59,6 @@ proof fn gather(
   } else {
     gather(premises, rounds, given, rules, count - 1)
     last = premises[count - 1]
-    prove is_met(last, rounds, given, rules)
     prove every earlier: Branches {
       every branch: Derivation {
         if earlier.above.size == count - 1
@@ -144,12 +143,6 @@ proof fn still_derives(
   }
 }
 
-proof fn one_more_round(pattern: Formula, rounds: [Bindings], bindings: Bindings) {
-  claim filled(pattern, rounds + [bindings]) == fill(filled(pattern, rounds), bindings)
-
-  prove (rounds + [bindings])[..rounds.size] == rounds
-}
-
 // A derivation survives filling in its letters, and putting a derivation over each assumption.
 proof fn paste(
   derivation: Derivation,
@@ -168,7 +161,6 @@ proof fn paste(
     prove every i, branch in above { is_met(rule.premises[i], longer, given, rules) } by {
       premise = rule.premises[i]
       still_assumed(premise, rounds, assumed, bindings, given, rules)
-      one_more_round(premise.pattern, rounds, bindings)
       paste(
         branch,
         filled(premise.pattern, rounds),
@@ -179,7 +171,6 @@ proof fn paste(
       )
     }
 
-    one_more_round(rule.conclusion, rounds, bindings)
     by_rule(rule, longer, given, rules)
   }
 }
@@ -206,7 +197,6 @@ proof fn still_assumed(
   prove every pattern in premise.closable {
     is_derivable(fill(filled(pattern, rounds), bindings), more, rules)
   } by {
-    one_more_round(pattern, rounds, bindings)
     by_assumption(filled(pattern, rounds + [bindings]), more, rules)
   }
 }
@@ -221,12 +211,6 @@ proof fn by_derived(rule: Rule, bindings: Bindings, given: [Formula], rules: [Ru
     by_rule(rule, [bindings], given, rules)
   } else {
     patterns = rule.premises.map(premise => premise.pattern)
-    prove every premise in rule.premises {
-      is_derivable(fill(premise.pattern, bindings), given, rules)
-    } by {
-      one_more_round(premise.pattern, [], bindings)
-      weaken(fill(premise.pattern, bindings), given_over(premise, [bindings], given), given, rules)
-    }
 
     prove every derivation: Derivation {
       if derives(derivation, rule.conclusion, patterns, rules) {
@@ -235,8 +219,6 @@ proof fn by_derived(rule: Rule, bindings: Bindings, given: [Formula], rules: [Ru
     } by {
       paste(derivation, rule.conclusion, patterns, bindings, given, rules)
     }
-
-    one_more_round(rule.conclusion, [], bindings)
   }
 }
 
@@ -250,7 +232,6 @@ proof fn fit_is_filled(formula: Formula, pattern: Formula, bindings: Bindings) {
   claim filled(pattern, [bindings]) == formula
 
   fit_is_fill(formula, pattern, bindings)
-  one_more_round(pattern, [], bindings)
 }
 
 proof fn unlabeled_stays_open(step: Step, usable: [Rule]) {
@@ -269,7 +250,6 @@ proof fn tree_is_derivable(tree: Proof, usable: [Rule], given: [Formula], rules:
 
   if tree is :step(step) {
     open = step.premises.map(premise => open_in(premise, usable))
-    prove steps.is_allowed(step, open, usable)
     prove every premise in step.premises { faulty_in(premise, usable).size == 0 }
     unlabeled_stays_open(step, usable)
     prove every rule in usable {
@@ -293,10 +273,8 @@ proof fn tree_is_derivable(tree: Proof, usable: [Rule], given: [Formula], rules:
         }
 
         tree_is_derivable(branch, usable, more, rules)
-        fit_is_filled(branch.formula(), premise.pattern, bindings)
       }
 
-      fit_is_filled(step.conclusion, rule.conclusion, bindings)
       by_derived(rule, bindings, given, rules)
     }
   } else {
@@ -319,13 +297,11 @@ proof fn stage_is_derived(
     stage_is_derived(stages, trees, goals, rules, index - 1)
     usable = stages.usable[index - 1]
     tree = trees[index - 1]
-    prove theory.is_next_stage(stages.usable[index], usable, tree, goals[index - 1])
     if goals[index - 1] is some(heading) and is_proved(tree, heading, usable) {
       lemma = stages.usable[index][usable.size]
       patterns = lemma.premises.map(premise => premise.pattern)
       prove patterns == heading.premises
       tree_is_derivable(tree, usable, patterns, rules)
-      prove is_derived(lemma, rules)
     }
   }
 }
