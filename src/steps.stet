@@ -58,10 +58,14 @@ pub spec fn allows(rule: Rule, step: Step, open: [List<Assumption>]) -> Bool {
   rule.name == step.rule and any bindings: Bindings { is_instance(step, open, rule, bindings) }
 }
 
+spec fn counts_as_sound(rule: Rule) -> Bool {
+  if rule.soundness is :derived(sources) { sources.size == 0 } else { rule.soundness is :sound }
+}
+
 // The index of the rule that the step relies on, if there is one.
 pub spec fn reliance(step: Step, open: [List<Assumption>], rules: [Rule]) -> Int? {
   if not is_allowed(step, open, rules) { return none }
-  if any rule in rules { rule.soundness.is_trusted() and allows(rule, step, open) } { return none }
+  if any rule in rules { counts_as_sound(rule) and allows(rule, step, open) } { return none }
   rules.find_where(rule => allows(rule, step, open))
 }
 
