@@ -2,15 +2,15 @@
 
 Checks natural deduction proofs that are typed as trees, against rules that you supply. It marks the
 faulty steps, lists the assumptions that are still open, warns if a proof relies on an unsound rule,
-and redraws each proof compactly.
+and redraws each proof compactly. A result can be stated as a lemma, proved once and used as a rule.
 
 Build it with `stet build`, which writes `tmp/main`, and copy that to your PATH as `prooftree`.
 
     prooftree [--width N] RULES [PROOFS]
 
-With no PROOFS, it reads standard input. It exits with 0 if every step is right, 1 if one is faulty,
-2 if a file can't be read or understood, and 3 if output was lost. If the reader of a pipe closes it
-early, as `head` does, it stops quietly with 141.
+With no PROOFS, it reads standard input. It exits with 0 if every proof is proved, 1 if a step is faulty
+or a lemma isn't proved, 2 if a file can't be read or understood, and 3 if output was lost. If the
+reader of a pipe closes it early, as `head` does, it stops quietly with 141.
 
     $ prooftree examples/classical.rules examples/mistakes.proof
     # Proof 1, which ends on line 7
@@ -86,6 +86,48 @@ any of them. No rules are built in, so start from [examples/classical.rules](exa
 Falsum is the only constant, so `F`, `False`, `T` and `true` are placeholders like any other letter,
 and a rule that has one of them will fit any formula there.
 
+## Lemmas
+
+A heading among the proofs states a lemma. The next proof has to prove it, and later ones can use it:
+
+    Lemma MT: A -> B, ~B |- ~A
+
+    A -> B   [A]^1
+    -------------- ->E
+          B          ~B
+          ------------- ~E
+               _|_
+               --- ~I^1
+               ~A
+
+    P -> Q & R   ~(Q & R)
+    --------------------- MT
+             ~P
+
+[examples/lemma.proof](examples/lemma.proof) also proves and uses `Lemma LEM: |- A | ~A`.
+
+**Stating.** A line is a heading if its first word is `Lemma`, and it has a colon and no bar. It has a
+name with no space, colon or `^`, then the colon, any premises, `|-` or `⊢`, and a conclusion. It counts
+as a blank line to the trees around it, and belongs to the first proof that ends below it. A branch with
+a tag isn't a proof, so it's passed over. A heading is refused if it's malformed, or if no proof ends
+before the next heading or the end of the file.
+
+**Proving.** A lemma is proved if its proof has no faulty step, ends with its conclusion, and leaves open
+only formulas that are among its premises. They're compared by structure, and letters aren't renamed. A
+premise may go unused. So a heading is also a way to state a goal, and have a forgotten label caught. If
+no step is faulty but the proof falls short, it ends with the first of these that applies:
+
+    # Not proved: it ends with Q & P, and not with P & Q.
+    # Not proved: the lemma doesn't assume A, R.
+
+**Using.** For the proofs that come later in the report, a proved lemma is one more rule. Its letters are
+placeholders, its premises come in the stated order, and it closes nothing. It may share its name with
+rules and other lemmas, and comes after all of the rules. A branch that's continued elsewhere can use
+what its own proof can, wherever it's typed. A faulty step is told of each lemma of its name that it
+can't use, whether that one failed, comes later or is the one being proved:
+
+    #   Lemma MT, on line 3, isn't proved before this proof.
+
 ## Warnings about unsound rules
 
 Each rule is tried against the classical truth tables. A row gives true or false to each of its
@@ -104,6 +146,9 @@ for each rule that its steps rely on, in the rules' order, just above "Proved" o
 
 The place is that of the rule's bar, and the row is the first that fails. "It always fails" is said of
 a rule with no placeholders.
+
+A lemma is never tried or warned of itself. If its proof has no warning, it counts as a sound rule.
+Otherwise a step that relies on it gets the warnings of the lemma's proof instead.
 
 A warning changes no mark, open assumption or exit code, so **a run that exits with 0 can still have
 one.** An unsound rule that no proof relies on isn't mentioned. And "sound" means classically sound, so
@@ -127,28 +172,37 @@ Proved, for each pair of neighboring lines inside a tree: they're accepted exact
 over one bar, and each bar has one conclusion of its own. Each bar then gets just the premises that
 are over it, in order.
 
-Proved, for any proof and rules once they have been read:
+Proved, for any proof and rules once they have been read, where a lemma that it can use counts as a rule:
 
 - A step is found faulty exactly when one of its labels closes nothing, or no rule of its name fits it
   with each placeholder standing for one formula in its premises, its conclusion and the assumptions
   that it closes.
 - The open assumptions are exactly those that no correct step below them on their own branch closes.
 - Neither of those depends on whether a rule is sound, so a warning changes neither.
-- A rule is left untried exactly when it has over 16 placeholders. Any other is found unsound exactly
-  when it fails on some row, and it does fail on the row that's kept for its warning.
+- A rule in your file is left untried exactly when it has over 16 placeholders. Any other there is found
+  unsound exactly when it fails on some row, and it does fail on the row that's kept for its warning.
 - Whatever the rules are, a proof with no faults and no warning has a conclusion that's true whenever
-  its open assumptions are. So does any proof with no faults, if all the rules agree with the classical
-  truth tables.
+  its open assumptions are. So does any proof with no faults, if all the rules in your file agree with
+  the classical truth tables. Both hold through any chain of lemmas.
+
+Proved, of lemmas, once their headings have been read:
+
+- In a file that's accepted, each heading is given to the first proof that ends below it.
+- A proof can use just your rules and then the lemmas that are proved before it, in order. Each has its
+  heading's name, premises and conclusion, closes nothing, and relies on just what its proof does.
+- If a proof has no faults, your rules alone derive its conclusion from its open assumptions, whichever
+  lemmas it uses. "Derive" is as in the textbooks, and is defined in src/derivation.stet.
 
 Proved, of the report:
 
-- It has a section for each proof, in order. That ends with "Not proved" if a step is faulty. Otherwise
+- It has a section for each proof, in order. That ends with "Not proved" if a step is faulty, or if its
+  lemma has another conclusion or doesn't assume an open formula, and it gives those formulas. Otherwise
   it ends with "Proved", the formulas of the open assumptions and no others, and the conclusion.
-- Just above that line is a warning for each rule that the proof relies on, in the order that the rules
-  were read. Each has its rule's name and place, and for an unsound rule, every placeholder's value on
-  the row that was kept.
-- Apart from `--help`, an exit code of 0 means that no step is faulty and 1 that some step is, and in
-  both cases the whole report was sent to standard output.
+- Just above that line is a warning for each rule that the proof relies on, directly or through a lemma,
+  in the order that the rules were read. Each has its rule's name and place, and for an unsound rule,
+  every placeholder's value on the row that was kept.
+- Apart from `--help`, an exit code of 0 means that every proof is proved and 1 that some proof isn't,
+  and in both cases the whole report was sent to standard output.
 
 Only tested:
 
@@ -156,13 +210,16 @@ Only tested:
   The proofs above would miss anything that was overlooked there.
 - Reading and printing a formula. The proofs above use the program's own reader and printer, so they
   would miss a mistake in either.
+- Finding, reading and printing a heading, and that checking the report again gives the same lemmas and
+  the same last lines.
 - Turning a rule's tree into a rule, with its place and in the order of the bars, and passing on the
   right files and width from the command line.
 - That a warning's placeholders are sorted, that its row is the first that fails, and that a section has
   no other warnings further up.
 - That a whole file which is well drawn is accepted, and that its premises stay in order from line to
   line. For tags, every way to put two of them on three steps is compared with a plain model.
-- The report's lists of faults and open assumptions, with their places and wording.
+- The report's lists of faults and open assumptions, with their places and wording, and the lemmas that
+  a step is told it can't use. So is the order of the formulas that a lemma doesn't assume.
 - The redrawing, on generated proofs: it reads back as the same proof, each mark is on its own step, and
   a piece goes past `--width` only as far as its last step would by itself.
 
@@ -177,3 +234,8 @@ way to match them is tried. Seven can take a second, and eight far longer.
 
 Each rule is tried once, as it's read, whether or not a proof uses it. A thousand short rules of 16
 placeholders take about a quarter of a second, and the number of steps makes no difference to that.
+
+A lemma's proof is checked once, however often it's used. A chain of 2,000 lemmas, each using the one
+before it twice, takes a few hundredths of a second, and one of 20,000 takes about a second. It's slower
+if thousands share one name, since a step is tried against each in turn: 2,000 can take a second. So can
+a step that uses a lemma of 10,000 premises. Each of these times grows with the square of the number.

@@ -26,6 +26,9 @@ expect_last_line() {
 check 0 "$examples/distribute.proof"
 expect_last_line '# Proved: P & (Q | R) |- (P & Q) | (P & R)'
 
+check 0 "$examples/lemma.proof"
+expect_last_line '# Proved: P -> Q & R, ~(Q & R) |- ~P & (S | ~S)'
+
 check 1 < "$examples/mistakes.proof"
 expect_last_line '# Not proved: 2 faulty steps.'
 
