@@ -1,7 +1,11 @@
 # Notes
 
 ## Open questions about the spec
-None. The owner has settled the earlier ones, which are under "Decided by the owner" below.
+- Should `--only` also show the lemmas that the named one uses? The ticket leaves out "unrelated" proofs,
+  and doesn't say which are related. It does show them, since without them the report would check again
+  as faulty, against rule 10.
+
+The owner has settled the earlier ones, which are under "Decided by the owner" below.
 
 ## Rules that must always hold
 1. Each premise belongs to exactly one bar. If my drawing leaves that in doubt, I'm told, and nothing
@@ -19,7 +23,8 @@ None. The owner has settled the earlier ones, which are under "Decided by the ow
 8. A warning never changes which steps are faulty or which assumptions are open.
 9. A lemma lets me prove nothing that my rules alone couldn't, so no result rests on itself or on a
    lemma that failed.
-10. Checking the report again gives the same lemmas and the same last lines.
+10. Checking the report again gives the same lemmas and the same last lines, with or without `--only`.
+11. `--only` never changes what I'm told about a lemma.
 
 ## Other rules that a user would notice
 - The steps below a faulty one are still checked, as if its conclusion were right.
@@ -47,6 +52,12 @@ None. The owner has settled the earlier ones, which are under "Decided by the ow
 - If proofs end side by side below a heading, it belongs to the leftmost.
 - An open assumption's label makes no difference to whether it's among a lemma's premises.
 - A step that uses a lemma needs all of its premises, even one that its proof left unused.
+- A step that isn't faulty follows the first sound rule or lemma that allows it, or else the one that it
+  relies on. `--only` counts a lemma as used only if a step follows it. So a faulty step uses none, and
+  nor does one that a sound rule allows.
+- The argument after `--only` is always the name, even if it starts with a dash, as `->I` does.
+- With `--only`, a file with no proofs gets one message that says both that it has no proofs and that it
+  has no lemma of that name.
 - Lines end with LF or CR LF. Any other line break, such as a lone CR or U+2028, is refused inside a
   drawing or a comment. Only a CR, VT or FF at the end of a line, or just before its `#`, is ignored.
 - Tags are shared by all the proofs in a file. Each names one branch, which is used once.
