@@ -2,13 +2,17 @@
 import ./proofs { Assumption, Proof, Step }
 import ./page { Span }
 import ./rules { Rule }
-import ./steps { Objection, is_allowed, reliance }
+import ./steps { Objection, is_allowed, reliance, rule_followed }
 
 pub data Fault { span: Span, rule: Text, objection: Objection }
 
 // The open assumptions run from left to right, and each fault comes after those above it.
-// `relied_on` has the index of each rule that a step relies on, in no order, and may repeat one.
-pub data Verdict { open: List<Assumption>, faults: List<Fault>, relied_on: List<Size> }
+// `followed` has the index of each rule that a step follows, in no order, and may repeat one.
+pub data Verdict { open: List<Assumption>, faults: List<Fault>, followed: List<Size> }
+
+pub fn Verdict.relied_on(self, rules: [Rule]) -> List<Size> {
+  @followed.filter(index => not rules[index].soundness.is_trusted())
+}
 
 // A step closes the assumptions above it that have its labels, unless it's faulty.
 pub spec fn open_in(tree: Proof, rules: [Rule]) -> [Assumption] {
@@ -39,43 +43,61 @@ pub spec fn relies_on(tree: Proof, rules: [Rule], index: Int) -> Bool {
     or any premise in step.premises { relies_on(premise, rules, index) }
 }
 
+// Some step of the proof follows the rule that has this index.
+pub spec fn follows_rule(tree: Proof, rules: [Rule], index: Int) -> Bool {
+  :step(step) = tree else return false
+  open = step.premises.map(premise => open_in(premise, rules))
+  rule_followed(step, open, rules) == index
+    or any premise in step.premises { follows_rule(premise, rules, index) }
+}
+
 pub fn check(tree: Proof, rules: [Rule]) -> Verdict {
   claim result.open == open_in(tree, rules)
   claim result.faults.map(fault => fault.span) == faulty_in(tree, rules)
-  claim every index in result.relied_on { index < rules.size }
+  claim every index in result.followed { index < rules.size }
   claim every index in 0..rules.size {
-    result.relied_on.has(index) == relies_on(tree, rules, index)
+    result.followed.has(index) == follows_rule(tree, rules, index)
+  }
+
+  claim every index, rule in rules {
+    (result.followed.has(index) and not rule.soundness.is_trusted())
+      == relies_on(tree, rules, index)
   }
 
   step = match tree {
-    :assumption(assumption) => return Verdict { open: [assumption], faults: [], relied_on: [] }
+    :assumption(assumption) => return Verdict { open: [assumption], faults: [], followed: [] }
     :step(step) => step
   }
 
-  var open = List<List<Assumption>>(), faults = List<Fault>(), relied_on = List<Size>()
+  var open = List<List<Assumption>>(), faults = List<Fault>(), followed = List<Size>()
   for done, premise in step.premises {
     invariant open == step.premises[..done].map(each => open_in(each, rules))
     invariant every index in 0..rules.size {
-      relied_on.has(index) == any each in step.premises[..done] { relies_on(each, rules, index) }
+      followed.has(index) == any each in step.premises[..done] { follows_rule(each, rules, index) }
+    }
+
+    invariant every index, rule in rules {
+      (followed.has(index) and not rule.soundness.is_trusted())
+        == any each in step.premises[..done] { relies_on(each, rules, index) }
     }
 
     verdict = check(premise, rules)
     open.push(take verdict.open)
     faults.append(take verdict.faults)
-    relied_on.append(take verdict.relied_on)
+    followed.append(take verdict.followed)
   }
 
   ruling = steps.ruling(step, open, rules)
   var above = flatten(open)
   match take ruling {
     :faulty(objection) => faults.push(Fault { span: step.span, rule: step.rule, objection })
-    :allowed(doubtful) => {
+    :allowed(index) => {
       above.retain(assumption => not steps.names(step, assumption))
-      if doubtful is some(index) { relied_on.push_unique(index) }
+      followed.push_unique(index)
     }
   }
 
-  Verdict { open: above, faults, relied_on }
+  Verdict { open: above, faults, followed }
 }
 
 fn flatten(take lists: List<List<Assumption>>) -> List<Assumption> {

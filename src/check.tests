@@ -104,5 +104,13 @@ test "a proof relies on the rules of all its branches, but not on those of its f
   ) else panic("it's one proof")
   verdict = check(tree, rules)
   expect verdict.faults.size == 1
-  expect verdict.relied_on.sorted().map(index => rules[index].name) == ["a", "c", "d"]
+  expect verdict.relied_on(rules).sorted().map(index => rules[index].name) == ["a", "c", "d"]
+}
+
+test "a proof follows sound rules too, but relies only on the others" {
+  rules = read_rules(["A      A      A", "--- a  --- a  --- b", "B      A      B"].join("\n"))
+  [tree] = proofs.read_proofs("P\n--- a\nP\n--- b\nQ") else panic("it's one proof")
+  verdict = check(tree, rules)
+  expect verdict.followed.sorted() == [1, 2]
+  expect verdict.relied_on(rules) == [2]
 }

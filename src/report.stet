@@ -214,7 +214,7 @@ fn check_one(
   stated: Text = if goal is some(heading) { "{heading.show(style)}\n\n" } else { "" }
   drawing = pen.redraw(tree, marks_of(verdict))
   remarks = describe(verdict, unproved, style).join("\n# ")
-  indexes = theory.sources_of(verdict.relied_on, rules)
+  indexes = theory.sources_of(verdict.relied_on(rules), rules)
   warnings = indexes.map(index => warning(rules[index]))
   prove are_warnings(warnings, indexes, tree, rules)
   line = last_line(tree, verdict, outcome, style)

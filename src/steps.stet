@@ -6,8 +6,9 @@ import ./matching { Bindings, Demand, Mismatch, fits, meets_all }
 import ./proofs { Assumption, Step }
 import ./rules { Rule }
 
-// A step that no sound rule allows relies on the first rule that does, which is given by its index.
-pub type Ruling = allowed(relies_on: Size?) | faulty(Objection)
+// A step follows the first sound rule that allows it, which is given by its index. If there's none,
+// it follows the first rule that does allow it, and relies on that.
+pub type Ruling = allowed(follows: Size) | faulty(Objection)
 
 pub type Objection =
   | unknown_rule
@@ -69,10 +70,25 @@ pub spec fn reliance(step: Step, open: [List<Assumption>], rules: [Rule]) -> Int
   rules.find_where(rule => allows(rule, step, open))
 }
 
+// The index of the rule that the step follows, unless it's faulty.
+pub spec fn rule_followed(step: Step, open: [List<Assumption>], rules: [Rule]) -> Int? {
+  if not is_allowed(step, open, rules) { return none }
+  rules.find_where(rule => counts_as_sound(rule) and allows(rule, step, open))
+    else rules.find_where(rule => allows(rule, step, open))
+}
+
 pub fn ruling(step: Step, open: [List<Assumption>], rules: [Rule]) -> Ruling {
   proved require open.size == step.premises.size
   claim (result is :allowed(_)) == is_allowed(step, open, rules)
-  claim if result is :allowed(relies_on) { relies_on == reliance(step, open, rules) }
+  claim if result is :allowed(index) {
+    index < rules.size
+      and rule_followed(step, open, rules) == index
+      and if rules[index].soundness.is_trusted() {
+        reliance(step, open, rules) is none
+      } else {
+        reliance(step, open, rules) == index
+      }
+  }
 
   var misfits = List<Misfit>(), first: Size? = none
   for index, rule in rules {
@@ -86,11 +102,11 @@ pub fn ruling(step: Step, open: [List<Assumption>], rules: [Rule]) -> Ruling {
     }
 
     if idle_label(step, open) is some(label) { return :faulty(:idle_label(label)) }
-    if rule.soundness.is_trusted() { return :allowed(none) }
+    if rule.soundness.is_trusted() { return :allowed(index) }
     first = index
   }
 
-  if first is not none { return :allowed(first) }
+  if first is some(index) { return :allowed(index) }
   :faulty(if misfits.is_empty() { :unknown_rule } else { :misfits(misfits) })
 }
 

@@ -67,10 +67,11 @@ const untried = "[C, D, E, F, G, H, I, J, K, L, M, N, O, P, Q]\n:\nA & B\n--- x\
 
 fn under(rules: [Str]) -> Ruling { rule_on("P & Q", "x", "P", rules.join("\n\n")) }
 
-test "a step that a sound rule allows relies on nothing, wherever that rule is" {
+test "a step follows the first sound rule that allows it, wherever that rule is" {
   other = each(unsound, untried)
-  expect under([sound, other]) == :allowed(none)
-  expect under([other, other, sound]) == :allowed(none)
+  expect under([sound, other]) == :allowed(0)
+  expect under([other, other, sound]) == :allowed(2)
+  expect under([other, sound, sound]) == :allowed(1)
 }
 
 test "any other step relies on the first rule that allows it, whether unsound or untried" {
@@ -85,7 +86,7 @@ test "any other step relies on the first rule that allows it, whether unsound or
 
 test "a sound rule has to allow what the step closes, too" {
   rules = "[B]\n:\nA\n--- x\nA\n\nA\n--- x\nA"
-  expect rule_on("[P]^1", "x", "P", rules) == :allowed(none)
+  expect rule_on("[P]^1", "x", "P", rules) == :allowed(1)
   expect rule_on("[P]^1", "x^1", "P", rules) == :allowed(0)
   expect rule_on("[P]^1", "x^2", "P", rules) == :faulty(:idle_label("2"))
 }
