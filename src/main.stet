@@ -53,7 +53,7 @@ fn run(options: Options) -> Report {
     fail located(name, problem)
   }
 
-  if checked.text.is_empty() { fail Unusable { message: "{name}: has no proofs" } }
+  if checked.sections.is_empty() { fail Unusable { message: "{name}: has no proofs" } }
   checked
 }
 
@@ -61,19 +61,19 @@ fn main() -> u8 {
   // Apart from --help, exit codes 0 and 1 give the report's verdict, and all of it was printed.
   claim if result <= 1 {
     cli.read<Options> failed _ or any report.check_all returned checked {
-      result == Int(checked.has_unproved) and io.printed() == checked.text.bytes
+      result == Int(checked.has_unproved) and io.printed() == checked.text().bytes
     }
   }
 
   // A file whose proofs were checked isn't refused.
-  claim every report.check_all returned checked { checked.text.is_empty() or result != 2 }
+  claim every report.check_all returned checked { checked.sections.is_empty() or result != 2 }
 
   options = cli.read<Options>("prooftree") catch e { return cli.report(e) }
   checked = run(options) catch e {
     return io.report(2, "prooftree: {system.unquoted_line(e.message)}")
   }
 
-  io.with_stdout(add => add(checked.text)) catch e {
+  io.with_stdout(add => add(checked.text())) catch e {
     return io.report(3, "prooftree: output was lost: {e}")
   }
 

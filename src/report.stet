@@ -1,5 +1,5 @@
 // Checks each proof in a file, and puts the verdicts into words.
-import ./check { Fault, Verdict, faulty_in, open_in }
+import ./check { Fault, Verdict, faulty_in, follows_rule, open_in }
 import ./formula { Formula, Style }
 import ./goals { Outcome, is_proved }
 import ./headings { Heading }
@@ -13,10 +13,16 @@ import ./steps { Part, Reason }
 import ./theory { Stages, are_sources, are_stages, is_rule_for }
 import ./truth { Row }
 
-pub data Report { text: Text, has_unproved: Bool }
+pub data Report { sections: List<Section>, has_unproved: Bool }
 
-// `lemma` is the rule that the proof gives to those after it, if it proves a lemma.
-data Section { text: Text, is_proved: Bool, lemma: Rule? }
+// `lemmas_used` has the span of the heading of each lemma that a step of the proof follows.
+pub data Section { text: Text, heading: Heading?, is_proved: Bool, lemmas_used: List<Span> }
+
+pub fn Report.text(self) -> Text {
+  claim result == @sections.map(section => section.text).join("\n")
+
+  @sections.map(section => section.text[..]).join("\n")
+}
 
 // The lemmas that a proof can't use, by name and in order.
 type Unproved = Map<Text, List<Heading>>
@@ -118,6 +124,23 @@ spec fn ends_with_outcome(
   }
 }
 
+spec fn are_lemmas_used(spans: [Span], tree: Proof, rules: [Rule]) -> Bool {
+  opaque
+
+  every span: Span {
+    spans.has(span) == any index, rule in rules {
+      rule.span == span and rule.soundness is :derived(_) and follows_rule(tree, rules, index)
+    }
+  }
+}
+
+spec fn Section.is_of(self, tree: Proof, goal: Heading?, rules: [Rule], style: Style) -> Bool {
+  @heading == goal
+    and @is_proved == is_proved(tree, goal, rules)
+    and are_lemmas_used(@lemmas_used, tree, rules)
+    and ends_with_outcome(@text, tree, goal, rules, style)
+}
+
 // The report has a section for each proof, in order, which ends with that proof's own warnings and
 // outcome.
 spec fn Report.is_of(
@@ -131,10 +154,9 @@ spec fn Report.is_of(
     and stages.usable.size > trees.size
     and @has_unproved
       == (any i, tree in trees { not is_proved(tree, assigned[i], stages.usable[i]) })
-    and any parts: List<Text> {
-      @text == parts.join("\n") and parts.size == trees.size and every i, part in parts {
-        ends_with_outcome(part, trees[i], assigned[i], stages.usable[i], style)
-      }
+    and @sections.size == trees.size
+    and every i, section in @sections {
+      section.is_of(trees[i], assigned[i], stages.usable[i], style)
     }
 }
 
@@ -155,7 +177,7 @@ pub fn check_all(source: Str, rules: [Rule], width: Int) -> Report {
   trees = proofs.read_proofs(source)
   assigned = headings.assign(stated, trees)
   style = notation.style_of(source)
-  var sections = List<Text>(), has_unproved = false, pen = Pen(style, width)
+  var sections = List<Section>(), has_unproved = false, pen = Pen(style, width)
   var usable = copy rules, unproved = stated.group_by(heading => copy heading.name)
   spec var stages: List<List<Rule>> = [usable]
   for index, tree in trees {
@@ -165,27 +187,28 @@ pub fn check_all(source: Str, rules: [Rule], width: Int) -> Report {
     }
 
     invariant has_unproved == any i in 0..index { not is_proved(trees[i], assigned[i], stages[i]) }
-    invariant sections.size == index and every i, part in sections {
-      ends_with_outcome(part, trees[i], assigned[i], stages[i], style)
-    }
+    invariant sections.size == index
+      and every i, section in sections { section.is_of(trees[i], assigned[i], stages[i], style) }
 
-    section = check_one(tree, assigned[index], index + 1, usable, unproved, style, edit pen)
+    (section, gained) =
+      check_one(tree, assigned[index], index + 1, usable, unproved, style, edit pen)
     if not section.is_proved { has_unproved = true }
-    if section.lemma is some(lemma) {
+    if gained is some(lemma) {
       unproved[lemma.name].retain(heading => heading.span != lemma.span)
       usable.push(lemma)
     }
 
-    sections.push(take section.text)
+    sections.push(section)
     spec stages = stages + [usable]
   }
 
   prove are_stages(Stages { usable: stages }, trees, assigned, rules)
-  report = Report { text: sections.join("\n"), has_unproved }
+  report = Report { sections, has_unproved }
   prove report.is_of(trees, assigned, Stages { usable: stages }, style)
   report
 }
 
+// Also returns the rule that the proof gives to those after it, if it proves a lemma.
 fn check_one(
   tree: Proof,
   goal: Heading?,
@@ -194,13 +217,12 @@ fn check_one(
   unproved: Unproved,
   style: Style,
   edit pen: Pen,
-) -> Section {
-  claim result.is_proved == is_proved(tree, goal, rules)
-  claim ends_with_outcome(result.text, tree, goal, rules, style)
-  claim if goal is some(heading) and result.is_proved {
-    result.lemma is some(lemma) and is_rule_for(lemma, heading, tree, rules)
+) -> (Section, Rule?) {
+  claim result.0.is_of(tree, goal, rules, style)
+  claim if goal is some(heading) and result.0.is_proved {
+    result.1 is some(lemma) and is_rule_for(lemma, heading, tree, rules)
   } else {
-    result.lemma is none
+    result.1 is none
   }
 
   // The pen is asked to mark the faulty steps, and no others.
@@ -223,16 +245,16 @@ fn check_one(
   text = "# {title}\n\n{stated}{drawing}\n# {remarks}{ending}"
   prove text.ends_with("\n# {line}\n")
   prove ends_with_outcome(text, tree, goal, rules, style)
-  Section {
-    text,
-    is_proved: outcome is :proved,
-    lemma: if outcome is :proved and goal is some(heading) {
-      proof if indexes.is_empty() { soundness.lemma_is_valid(heading, tree, rules) }
-      theory.as_rule(heading, indexes)
-    } else {
-      none
-    },
+  lemmas_used = verdict.followed
+    .filter(index => rules[index].soundness is :derived(_))
+    .map(index => rules[index].span)
+  section = Section { text, heading: goal, is_proved: outcome is :proved, lemmas_used }
+  if outcome is :proved and goal is some(heading) {
+    proof if indexes.is_empty() { soundness.lemma_is_valid(heading, tree, rules) }
+    return (section, theory.as_rule(heading, indexes))
   }
+
+  (section, none)
 }
 
 fn marks_of(verdict: Verdict) -> Marks {

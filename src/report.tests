@@ -52,7 +52,7 @@ test "each kind of fault has its reason" {
 test "each faulty step has the mark that its explanation has" {
   source =
     ["P       Q", "---a    ---b", "P       Q", "--------- &I", "P & Q", "---c", "R"].join("\n")
-  expect check_all(source, read_rules(classical), 80).text.lines() == [
+  expect check_all(source, read_rules(classical), 80).text().lines() == [
     "# Proof 1, which ends on line 7",
     "",
     " P            Q",
@@ -181,13 +181,14 @@ test "each proof's faults and open assumptions are listed where they were typed,
   for number in 1..=3 { wanted.append(typist.whole_proof(number)) }
   checked = check_all(typist.lines.join("\n"), read_rules(lenient), Int(width) + 1)
   reasons = ["#   No rule", "#   No open", "#   If it's", "#   shut goes"]
-  comments = checked.text.lines()
+  comments = checked.text()
+    .lines()
     .filter(line => line.starts_with("#") and not reasons.any(reason => line.starts_with(reason)))
   expect comments.join("\n") == wanted.join("\n")
   expect checked.has_unproved == wanted.any(line => line.starts_with("# Not proved"))
 
   // Each fault has one mark in a drawing, and one on its explanation.
-  expect checked.text.count("(!") == 2 * wanted.count(line => line.ends_with("is faulty."))
+  expect checked.text().count("(!") == 2 * wanted.count(line => line.ends_with("is faulty."))
 }
 
 // The characters that have a Unicode property.
@@ -257,7 +258,7 @@ test "spellings that Unicode counts as the same are one name, and one letter" {
 
 fn ending_under(heading: Str, tree: Str) -> Text {
   checked = check_all("Lemma x: {heading}\n{tree}", read_rules(classical), 80)
-  last = checked.text.lines().last() else panic("it has a section")
+  last = checked.text().lines().last() else panic("it has a section")
   expect checked.has_unproved == last.starts_with("# Not proved")
   last
 }
@@ -283,7 +284,7 @@ test "a faulty step is reported before another conclusion, and that before an op
 fn warnings_of_last(rules: Str, typed: [Str]) -> List<Text> {
   checked = check_all(typed.join("\n\n"), read_rules(rules), 80)
   expect not checked.has_unproved
-  last = checked.text.cut_last_text("# Proof").1 else panic("it has a section")
+  last = checked.text().cut_last_text("# Proof").1 else panic("it has a section")
   last.lines()
     .filter_map(line => line.strip_prefix("# Warning: "))
     .map(line => copy line.cut(',').0)
@@ -312,12 +313,31 @@ test "any fault's explanation ends with each lemma of its name that can't be use
     "Lemma x: P & Q |- P",
     "P & Q\n--- x^1\nP",
   ]
-  expect check_all(typed.join("\n"), read_rules(classical), 80).text.contains(
-    [
-      "#   If it's meant to close nothing, leave the label off.",
-      "#   Lemma x, on line 1, isn't proved before this proof.",
-      "#   Lemma x, on line 9, isn't proved before this proof.",
-      "# Open assumptions:",
-    ].join("\n")
-  )
+  expect check_all(typed.join("\n"), read_rules(classical), 80)
+    .text()
+    .contains(
+      [
+        "#   If it's meant to close nothing, leave the label off.",
+        "#   Lemma x, on line 1, isn't proved before this proof.",
+        "#   Lemma x, on line 9, isn't proved before this proof.",
+        "# Open assumptions:",
+      ].join("\n")
+    )
+}
+
+test "a section has the lemmas that its steps follow, and no others of their name" {
+  typed = [
+    "Lemma x: A & B |- A",
+    "A & B\n--- &E\nA",
+    "Lemma x: A & B |- B",
+    "A & B\n--- &E\nB",
+    "Lemma x: A & B |- B",
+    "A & B\n--- x\nB",
+    "Lemma &E: A & B |- A",
+    "A & B\n--- x\nA",
+    "\nP & Q\n--- &E\nP\n--- x\nQ",
+  ]
+  sections = check_all(typed.join("\n"), read_rules(classical), 80).sections
+  expect sections.map(section => section.lemmas_used.map(span => span.line))
+    == [[], [], [5], [1], []]
 }

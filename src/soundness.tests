@@ -83,9 +83,9 @@ test "whatever is printed as proved agrees with the truth tables" {
   for _ in 0..40_000 {
     attempt = any_attempt(edit rng, accepted, edit tags)
     checked = report.check_all(attempt.text, rules, 80)
-    (_, proved) = checked.text.cut_text("# Proved:")
+    (_, proved) = checked.text().cut_text("# Proved:")
     expect checked.has_unproved == (proved is none)
-    expect not checked.text.contains("Warning")
+    expect not checked.text().contains("Warning")
     (assumptions, conclusion) = read_sequent(proved else continue)
     expect conclusion == parse(attempt.conclusion)
     expect is_valid(assumptions, conclusion)
@@ -129,7 +129,7 @@ test "with slips in the rules, each false result has a warning, and each warning
     var accepted = List<Typed>(), tags = 0
     for _ in 0..1500 {
       attempt = any_attempt(edit rng, accepted, edit tags)
-      printed = report.check_all(attempt.text, rules, 80).text
+      printed = report.check_all(attempt.text, rules, 80).text()
       warnings = printed.lines().filter(line => line.starts_with("# Warning"))
       expect warnings.all(warning => shows_a_failure(warning, rules))
       (assumptions, conclusion) = read_sequent(printed.cut_text("# Proved:").1 else continue)
@@ -165,7 +165,7 @@ fn any_thesis(edit rng: random.Rng, rules: [Rule]) -> Text {
     listed = given.map(each => each.trim_prefix("[").cut(']').0).join(", ")
     longer = "{text}Lemma {name}: {listed} |- {conclusion}\n{premises}\n{bar}\n{conclusion}\n"
     if rng.below(30) == 0
-        or last_section(report.check_all(longer, rules, 80).text).contains("# Proved") {
+        or last_section(report.check_all(longer, rules, 80).text()).contains("# Proved") {
       text = longer
     }
   }
@@ -181,8 +181,8 @@ test "through any lemmas, each false result has a warning, and the report checks
   var rng = random.new(1), false_results = 0, by_lemma = 0
   for round in 0..40 {
     rules = read_rules(if round == 0 { classical } else { with_slips(edit rng) })
-    printed = report.check_all(any_thesis(edit rng, rules), rules, 1 + rng.below(40)).text
-    expect results_in(report.check_all(printed, rules, 80).text) == results_in(printed)
+    printed = report.check_all(any_thesis(edit rng, rules), rules, 1 + rng.below(40)).text()
+    expect results_in(report.check_all(printed, rules, 80).text()) == results_in(printed)
     for section in printed.split_text("\n\n# Proof ") {
       (assumptions, conclusion) = read_sequent(section.cut_text("# Proved:").1 else continue)
       warnings = section.lines().filter(line => line.starts_with("# Warning"))
@@ -240,7 +240,7 @@ test "a damaged file is checked or refused, and what's checked can be read again
   proof_text = text_of(texts[1])
   rules = read_rules(rules_text) catch Problem(_) { return }
   first = report.check_all(proof_text, rules, 40) catch Problem(_) { return }
-  expect report.check_all(first.text, rules, 40).has_unproved == first.has_unproved
-  expect proofs.read_proofs(first.text).map(tree => outline(tree))
+  expect report.check_all(first.text(), rules, 40).has_unproved == first.has_unproved
+  expect proofs.read_proofs(first.text()).map(tree => outline(tree))
     == proofs.read_proofs(proof_text).map(tree => outline(tree))
 }

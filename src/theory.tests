@@ -104,7 +104,7 @@ test "lemmas are proved, used and warned of as in the model" (seed: u64) {
   checked =
     report.check_all(file.map(typed => typed.text()).join("\n"), read_rules(student_rules), 80)
   starts = ["#   Lemma", "# Warning", "# Proved", "# Not proved"]
-  lines = checked.text.lines().filter(line => starts.any(start => line.starts_with(start)))
+  lines = checked.text().lines().filter(line => starts.any(start => line.starts_with(start)))
   wanted = model(file)
   expect lines.size == wanted.size
   for index, line in lines { expect line.starts_with(wanted[index]) }
