@@ -1,10 +1,12 @@
-// prooftree [--width N] RULES [PROOFS]
+// prooftree [--width N] [--only NAME] RULES [PROOFS]
 //
 // Exits with 0 if every proof is proved, 1 if a step is faulty or a lemma isn't proved, 2 if a file
-// can't be read or understood, and 3 if output was lost.
+// can't be read or understood, and 3 if output was lost. With --only, 0 and 1 are about the lemmas
+// of that name, and it exits with 2 if there are none.
 import cli
 import io
 import system
+import ./excerpt
 import ./page { Problem }
 import ./report { Report }
 import ./rules { Rule }
@@ -14,11 +16,14 @@ data Options {
   rules: cli.File,          // the rules, each drawn as one step
   proofs: cli.FileOrDash?,  // the proofs (default: standard input)
   width: Width = 80,        // draw branches separately to stay within this many columns
+  only: cli.AnyText?,       // show just the lemmas of this name, and the lemmas that they use
 }
 
 type Width = Int where it >= 1, "has to be at least 1"
 
-Options is cli.Cli { rules as "RULES", proofs as "PROOFS", width as "-w --width" }
+Options is cli.Cli {
+  rules as "RULES", proofs as "PROOFS", width as "-w --width", only as "--only NAME"
+}
 
 type Unusable { message: Text }
 
@@ -53,6 +58,12 @@ fn run(options: Options) -> Report {
     fail located(name, problem)
   }
 
+  if options.only?.text() is some(lemma) {
+    reason: Str = if checked.sections.is_empty() { "has no proofs, so it " } else { "" }
+    return excerpt.for_lemma(checked, lemma)
+      else fail Unusable { message: "{name}: {reason}has no lemma named {lemma}" }
+  }
+
   if checked.sections.is_empty() { fail Unusable { message: "{name}: has no proofs" } }
   checked
 }
@@ -60,13 +71,29 @@ fn run(options: Options) -> Report {
 fn main() -> u8 {
   // Apart from --help, exit codes 0 and 1 give the report's verdict, and all of it was printed.
   claim if result <= 1 {
-    cli.read<Options> failed _ or any report.check_all returned checked {
-      result == Int(checked.has_unproved) and io.printed() == checked.text().bytes
+    cli.read<Options> failed _ or any cli.read<Options> returned options {
+      any report.check_all returned checked {
+        if options.only is some(name) {
+          excerpt.for_lemma(checked, name.text()) is some(shown)
+            and result == Int(shown.has_unproved)
+            and io.printed() == shown.text().bytes
+        } else {
+          result == Int(checked.has_unproved) and io.printed() == checked.text().bytes
+        }
+      }
     }
   }
 
-  // A file whose proofs were checked isn't refused.
-  claim every report.check_all returned checked { checked.sections.is_empty() or result != 2 }
+  // A file whose proofs were checked isn't refused, unless --only names none of its lemmas.
+  claim every report.check_all returned checked {
+    every cli.read<Options> returned options {
+      if options.only is some(name) {
+        (result == 2) == (excerpt.for_lemma(checked, name.text()) is none)
+      } else {
+        checked.sections.is_empty() or result != 2
+      }
+    }
+  }
 
   options = cli.read<Options>("prooftree") catch e { return cli.report(e) }
   checked = run(options) catch e {

@@ -1016,3 +1016,293 @@ test "a step that doesn't fit a lemma is explained as for a rule" with scenarios
       """,
   )
 }
+
+const thesis_rules = """
+  A    B       A & B       A & B
+  ------ &I    ----- &E    ----- &E
+  A & B          A           B
+
+   [A]
+    :
+    B           A | B
+  ------ ->I    ----- pick
+  A -> B          A
+  """
+
+fn run_on_thesis(options: Str, typed: Str) -> CommandResult {
+  write_file("my.rules", "{thesis_rules}\n")
+  run_command("{options} my.rules", input: "{typed}\n")
+}
+
+// Each text is given without its last line ending.
+fn expect_excerpt(options: Str, typed: Str, exit_code: u8, printed: Str) {
+  with_tool(() => {
+    expect run_on_thesis(options, typed) == CommandResult { exit_code, stdout: "{printed}\n" }
+    expect last_lines(run_on_thesis("", printed).stdout) == last_lines(printed)
+  })
+}
+
+test "--only leaves out other proofs, and their faults don't count" with scenarios {
+  expect_excerpt(
+    options: "--only swap",
+    typed: """
+      P & Q
+      ----- &E
+        R
+
+      Lemma swap: A & B |- B & A
+
+      A & B      A & B
+      ----- &E   ----- &E
+        B          A
+        ------------ &I
+           B & A
+
+      Lemma id: |- A -> A
+
+      [A]^1
+      ------ ->I^1
+      A -> A
+      """,
+    exit_code: 0,
+    printed: """
+      # Proof 2, which ends on line 11
+
+      Lemma swap: A & B |- B & A
+
+      A & B      A & B
+      ----- &E   ----- &E
+        B          A
+        ------------ &I
+           B & A
+
+      # Open assumptions:
+      #   A & B at 7:1
+      #   A & B at 7:12
+      # Proved: A & B |- B & A
+      """,
+  )
+}
+
+test "--only exits with 1 if its lemma isn't proved" with scenarios {
+  expect_excerpt(
+    options: "--only id",
+    typed: """
+      Lemma swap: A & B |- B & A
+
+      A & B      A & B
+      ----- &E   ----- &E
+        B          A
+        ------------ &I
+           B & A
+
+      Lemma id: |- A -> A
+
+        A
+      ------ ->I
+      A -> A
+
+      P & Q
+      ----- &E
+        R
+      """,
+    exit_code: 1,
+    printed: """
+      # Proof 2, which ends on line 13
+
+      Lemma id: |- A -> A
+
+        A
+      ------ ->I
+      A -> A
+
+      # Open assumptions:
+      #   A at 11:3
+      # Not proved: the lemma doesn't assume A.
+      """,
+  )
+}
+
+test "--only shows every lemma of the name, in order" with scenarios {
+  expect_excerpt(
+    options: "--only end",
+    typed: """
+      Lemma end: A & B |- B
+
+      A & B
+      ----- &E
+        A
+
+      Lemma id: |- A -> A
+
+      [A]^1
+      ------ ->I^1
+      A -> A
+
+      Lemma end: A & B |- B
+
+      A & B
+      ----- &E
+        B
+      """,
+    exit_code: 1,
+    printed: """
+      # Proof 1, which ends on line 5
+
+      Lemma end: A & B |- B
+
+      A & B
+      ----- &E
+        A
+
+      # Open assumptions:
+      #   A & B at 3:1
+      # Not proved: it ends with A, and not with B.
+
+      # Proof 3, which ends on line 17
+
+      Lemma end: A & B |- B
+
+      A & B
+      ----- &E
+        B
+
+      # Open assumptions:
+      #   A & B at 15:1
+      # Proved: A & B |- B
+      """,
+  )
+}
+
+test "with --only, a section keeps its warnings and the whole file's signs" with scenarios {
+  expect_excerpt(
+    options: "--only réduit",
+    typed: """
+      P ∧ Q
+      ───── &E
+        P
+
+      Lemma réduit: A | B |- A
+
+      A | B
+      ----- pick
+        A
+      """,
+    exit_code: 0,
+    printed: """
+      # Proof 2, which ends on line 9
+
+      Lemma réduit: A ∨ B ⊢ A
+
+      A ∨ B
+      ───── pick
+        A
+
+      # Open assumptions:
+      #   A ∨ B at 7:1
+      # Warning: pick, at 8:15 in the rules, is unsound: it fails when A = false, B = true.
+      # Proved: A ∨ B ⊢ A
+      """,
+  )
+}
+
+test "with --only, a section keeps its tags" with scenarios {
+  expect_excerpt(
+    options: "--width 16 --only swap",
+    typed: """
+      P & Q      P & Q
+      ----- &E   ----- &E
+        P          Q
+        ------------ &I
+           P & Q
+
+      Lemma swap: A & B |- B & A
+
+      A & B      A & B
+      ----- &E   ----- &E
+        B          A
+        ------------ &I
+           B & A
+      """,
+    exit_code: 0,
+    printed: """
+      # Proof 2, which ends on line 13
+
+      Lemma swap: A & B |- B & A
+
+      A & B
+      ----- &E
+        B @2
+
+             A & B
+             ----- &E
+      B @2     A
+      ---------- &I
+        B & A
+
+      # Open assumptions:
+      #   A & B at 9:1
+      #   A & B at 9:12
+      # Proved: A & B |- B & A
+      """,
+  )
+}
+
+test "--only refuses a name that only a rule has" with scenarios {
+  with_tool(() => {
+    typed = """
+      Lemma swap: A & B |- B & A
+
+      A & B      A & B
+      ----- &E   ----- &E
+        B          A
+        ------------ &I
+           B & A
+
+      P | Q
+      ----- pick
+        P
+      """
+    expect run_on_thesis("--only pick", typed) == refusal("standard input: has no lemma named pick")
+  })
+}
+
+test "--only refuses a file with a problem anywhere" with scenarios {
+  with_tool(() => {
+    typed = """
+      Lemma swap: A & B |- B & A
+
+      A & B      A & B
+      ----- &E   ----- &E
+        B          A
+        ------------ &I
+           B & A
+
+      P &
+      ----- &E
+        P
+      """
+    expect run_on_thesis("--only swap", typed) == refusal("standard input:9:4: expected a formula")
+  })
+}
+
+test "--only takes a name that starts with a dash" with scenarios {
+  with_tool(() => {
+    typed = "Lemma ->E: P & Q |- Q\n{right}"
+    ran = run_command(each("--only '->E' rules", "rules '--only=->E'"), input: typed)
+    expect ran.exit_code == 0 and ran == run_command("rules", input: typed)
+  })
+}
+
+test "a name that no lemma has is given back as it was typed" with scenarios {
+  with_tool(() => {
+    name = each("re\u{301}it", "two words", "")
+    expect run_command("rules right --only '{name}'") == refusal("right: has no lemma named {name}")
+    expect run_command("rules --only x", input: "# nothing yet\n")
+      == refusal("standard input: has no proofs, so it has no lemma named x")
+  })
+}
+
+test "--help gives --only" with scenarios {
+  with_tool(() => { expect run_command("--help").stdout.contains("--only NAME") })
+}
