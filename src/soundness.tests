@@ -1,6 +1,7 @@
 // The proofs start from trees and rules that have been read. These tests start from text, and end
 // with what's printed.
 import random
+import ./excerpt
 import ./helpers { outline, value }
 import ./notation { parse }
 import ./page { Problem }
@@ -198,6 +199,28 @@ test "through any lemmas, each false result has a warning, and the report checks
   }
 
   expect false_results > 20 and by_lemma > 20
+}
+
+fn warnings_in(printed: Str) -> List<Str> {
+  printed.lines().filter(line => line.starts_with("# Warning"))
+}
+
+test "with --only, the report checks the same again, warnings and all" {
+  var rng = random.new(2), helpers = 0
+  for round in 0..40 {
+    rules = read_rules(if round == 0 { classical } else { with_slips(edit rng) })
+    whole = report.check_all(any_thesis(edit rng, rules), rules, 1 + rng.below(40))
+    for name in [edges[0][0], edges[1][0]] {
+      shown = excerpt.for_lemma(whole, name) else continue
+      again = report.check_all(shown.text(), rules, 80)
+      expect results_in(again.text()) == results_in(shown.text())
+      expect warnings_in(again.text()) == warnings_in(shown.text())
+      expect again.has_unproved == shown.has_unproved
+      helpers += shown.sections.count(section => section.heading?.name != name)
+    }
+  }
+
+  expect helpers > 10
 }
 
 const damage = [

@@ -1,5 +1,6 @@
 // Compares the report with a plain model of lemmas, on proofs whose formulas are all letters.
 import random
+import ./excerpt
 import ./report
 import ./rules { read_rules }
 
@@ -13,8 +14,15 @@ type Letter = p | q
 // conclusion.
 data Typed { goal: (Name, List<Letter>, Letter)?, start: Letter, steps: [(Name, Letter); 2] }
 
-// A rule or a proved lemma, with the names of the rules that it brings a warning for.
-data Known { name: Name, premises: List<Letter>, conclusion: Letter, warnings: List<Name> }
+// A rule or a proved lemma, with the names of the rules that it brings a warning for. `needs` has
+// the indexes of a lemma's proof and of all the proofs that it builds on.
+data Known {
+  name: Name,
+  premises: List<Letter>,
+  conclusion: Letter,
+  warnings: List<Name>,
+  needs: List<Int> = [],
+}
 
 fn Known.allows(self, name: Name, from: Letter, to: Letter) -> Bool {
   @name == name and @premises.size == 1 and (@premises[0] != @conclusion or from == to)
@@ -32,10 +40,14 @@ fn Typed.text(self) -> Text {
   text
 }
 
-// Gives each proof's lines on lemmas that it can't use, its warnings and whether it's proved.
-fn model(file: [Typed]) -> List<Text> {
+// `lines` has each proof's lines on lemmas that it can't use, its warnings and whether it's proved.
+// `needs` has a list for each proof, as in Known.
+data Model { lines: List<Text>, proved: List<Int>, needs: List<List<Int>> }
+
+fn model(file: [Typed]) -> Model {
   var lines = List<Text>()
   var proved = List<Int>()
+  var all_needs = List<List<Int>>()
   var known: List<Known> = [
     Known { name: :first, premises: [:p], conclusion: :q, warnings: [:first] },
     Known { name: :second, premises: [:p], conclusion: :q, warnings: [:second] },
@@ -43,6 +55,7 @@ fn model(file: [Typed]) -> List<Text> {
   ]
   for index, typed in file {
     var reached = typed.start, warnings = List<Name>(), is_proved = true
+    var needs: List<Int> = [index]
     for (name, letter) in typed.steps {
       allowing = known.filter(rule => rule.allows(name, reached, letter))
       reached = letter
@@ -50,6 +63,9 @@ fn model(file: [Typed]) -> List<Text> {
         if allowing.all(rule => not rule.warnings.is_empty()) {
           warnings.extend(allowing[0].warnings)
         }
+
+        followed = allowing.first_where(rule => rule.warnings.is_empty()) else allowing[0]
+        needs.extend(followed.needs)
 
         continue
       }
@@ -66,7 +82,7 @@ fn model(file: [Typed]) -> List<Text> {
       is_proved = is_proved and reached == conclusion and premises.has(typed.start)
       if is_proved {
         proved.push(index)
-        known.push(Known { name, premises, conclusion, warnings })
+        known.push(Known { name, premises, conclusion, warnings, needs })
       }
     }
 
@@ -75,9 +91,10 @@ fn model(file: [Typed]) -> List<Text> {
     }
 
     lines.push(if is_proved { "# Proved" } else { "# Not proved" })
+    all_needs.push(needs)
   }
 
-  lines
+  Model { lines, proved, needs: all_needs }
 }
 
 fn any_name(edit rng: random.Rng) -> Name { Name.all[rng.below(4)] }
@@ -105,8 +122,37 @@ test "lemmas are proved, used and warned of as in the model" (seed: u64) {
     report.check_all(file.map(typed => typed.text()).join("\n"), read_rules(student_rules), 80)
   starts = ["#   Lemma", "# Warning", "# Proved", "# Not proved"]
   lines = checked.text().lines().filter(line => starts.any(start => line.starts_with(start)))
-  wanted = model(file)
+  wanted = model(file).lines
   expect lines.size == wanted.size
   for index, line in lines { expect line.starts_with(wanted[index]) }
   expect checked.has_unproved == wanted.has("# Not proved")
+}
+
+fn endings_in(printed: Str) -> List<Str> {
+  starts = ["# Warning", "# Proved", "# Not proved"]
+  printed.lines().filter(line => starts.any(start => line.starts_with(start)))
+}
+
+test "--only gives the model's sections unchanged, and they check the same again" (seed: u64) {
+  var rng = random.new(seed)
+  file = List.filled_by(20, _ => any_typed(edit rng))
+  whole =
+    report.check_all(file.map(typed => typed.text()).join("\n"), read_rules(student_rules), 80)
+  sections = "\n{whole.text()}".split_text("\n# Proof ").map(rest => "# Proof {rest}")
+  wanted = model(file)
+  for name in Name.all {
+    named = List.filled_by(file.size, index => index).filter(index => file[index].goal?.0 == name)
+    shown = excerpt.for_lemma(whole, name.name) else {
+      expect named.is_empty()
+      continue
+    }
+
+    needed = Set.of(named.flat_map(index => wanted.needs[index])).keys().sorted()
+    expect not named.is_empty()
+    expect shown.text() == needed.map(index => sections[index + 1]).join("\n")
+    expect shown.has_unproved == named.any(index => not wanted.proved.has(index))
+
+    again = report.check_all(shown.text(), read_rules(student_rules), 80)
+    expect endings_in(again.text()) == endings_in(shown.text())
+  }
 }

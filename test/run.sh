@@ -127,6 +127,14 @@ check 0 lemmas
 [ "$(grep -c '^# Proved: A |- A$' out)" = 2000 ]
 [ "$(grep -c Warning out)" = 0 ]
 
+# Its last lemma needs all of the others, and the one in the middle needs half of them.
+cp out whole
+check 0 --only L2000 lemmas
+cmp out whole
+check 0 --only L1000 lemmas
+[ "$(grep -c '^Lemma ' out)" = 1000 ]
+head -n "$(wc -l < out)" whole | cmp - out
+
 chain_from unsound
 check 0 lemmas
 [ "$(grep -c '^# Warning: unsound, at 6:1 ' out)" = 2000 ]
@@ -135,3 +143,5 @@ chain_from missing
 check 1 lemmas
 [ "$(grep -c '^# Not proved' out)" = 2000 ]
 [ "$(grep -c "isn't proved before this proof" out)" = 3998 ]
+check 1 --only L2000 lemmas
+[ "$(grep '^Lemma ' out)" = 'Lemma L2000: A |- A' ]
