@@ -7,7 +7,7 @@ import ./steps { Objection, is_allowed, reliance, rule_followed }
 pub data Fault { span: Span, rule: Text, objection: Objection }
 
 // The open assumptions run from left to right, and each fault comes after those above it.
-// `followed` has the index of each rule that a step follows, in no order, and may repeat one.
+// `followed` has the index of each rule that a step follows, once and in no order.
 pub data Verdict { open: List<Assumption>, faults: List<Fault>, followed: List<Size> }
 
 pub fn Verdict.relied_on(self, rules: [Rule]) -> List<Size> {
@@ -84,7 +84,7 @@ pub fn check(tree: Proof, rules: [Rule]) -> Verdict {
     verdict = check(premise, rules)
     open.push(take verdict.open)
     faults.append(take verdict.faults)
-    followed.append(take verdict.followed)
+    merge(edit followed, take verdict.followed)
   }
 
   ruling = steps.ruling(step, open, rules)
@@ -98,6 +98,16 @@ pub fn check(tree: Proof, rules: [Rule]) -> Verdict {
   }
 
   Verdict { open: above, faults, followed }
+}
+
+// The shorter list is added to the longer, so that a tall proof's isn't copied at every step.
+fn merge(edit indexes: List<Size>, take others: List<Size>) {
+  claim every index: Size {
+    indexes.has(index) == ((old indexes).has(index) or (old others).has(index))
+  }
+
+  if indexes.size < others.size { swap(edit indexes, edit others) }
+  for index in others { indexes.push_unique(index) }
 }
 
 fn flatten(take lists: List<List<Assumption>>) -> List<Assumption> {

@@ -114,3 +114,10 @@ test "a proof follows sound rules too, but relies only on the others" {
   expect verdict.followed.sorted() == [1, 2]
   expect verdict.relied_on(rules) == [2]
 }
+
+test "a rule that several branches follow is listed once" {
+  [tree] = proofs.read_proofs(
+    "P & Q     P & Q\n----- &E  ----- &E\nP         P\n----------- &I\nP & P"
+  ) else panic("it's one proof")
+  expect check(tree, read_rules(classical)).followed.size == 2
+}
