@@ -1,5 +1,5 @@
 // What must never happen, stated without looking at how steps are matched. None of this runs.
-import ./check { check, faulty_in, open_in, relies_on }
+import ./check { check, faulty_in, follows_rule, open_in, relies_on }
 import ./formula { Formula }
 import ./goals { is_proved }
 import ./headings { Heading }
@@ -100,6 +100,37 @@ pub proof fn lemmas_stay_sound(
       prove theory.is_valid(heading)
       prove is_sound(stages.usable[index][usable.size])
     }
+  }
+}
+
+// Leaving out lemmas that no step follows, as --only does, changes no fault or open assumption.
+pub proof fn unused_rules_can_go(tree: Proof, rules: [Rule], kept: [Rule]) {
+  require every rule in kept { rules.has(rule) }
+  require every index, rule in rules {
+    if follows_rule(tree, rules, index) { kept.has(rule) }
+  }
+
+  claim open_in(tree, kept) == open_in(tree, rules)
+    and faulty_in(tree, kept) == faulty_in(tree, rules)
+
+  if tree is :step(step) {
+    prove every premise in step.premises {
+      open_in(premise, kept) == open_in(premise, rules)
+        and faulty_in(premise, kept) == faulty_in(premise, rules)
+    } by {
+      unused_rules_can_go(premise, rules, kept)
+    }
+
+    open = step.premises.map(premise => open_in(premise, rules))
+    prove step.premises.map(premise => open_in(premise, kept)) == open
+    prove if is_allowed(step, open, rules) {
+      steps.rule_followed(step, open, rules) is some(index)
+        and 0 <= index < rules.size
+        and allows(rules[index], step, open)
+        and follows_rule(tree, rules, index)
+    }
+
+    prove is_allowed(step, open, kept) == is_allowed(step, open, rules)
   }
 }
 
