@@ -248,6 +248,7 @@ fn check_one(
   lemmas_used = verdict.followed
     .filter(index => rules[index].soundness is :derived(_))
     .map(index => rules[index].span)
+  prove are_lemmas_used(lemmas_used, tree, rules)
   section = Section { text, heading: goal, is_proved: outcome is :proved, lemmas_used }
   if outcome is :proved and goal is some(heading) {
     proof if indexes.is_empty() { soundness.lemma_is_valid(heading, tree, rules) }

@@ -92,6 +92,13 @@ pub fn ruling(step: Step, open: [List<Assumption>], rules: [Rule]) -> Ruling {
 
   var misfits = List<Misfit>(), first: Size? = none
   for index, rule in rules {
+    // No sound rule so far allows the step, and `first` is the first of any that do.
+    invariant every i in 0..index {
+      not (counts_as_sound(rules[i]) and allows(rules[i], step, open))
+    }
+
+    invariant first == rules[..index].find_where(each => allows(each, step, open))
+
     if rule.name != step.rule { continue }
 
     // Once a rule allows the step, only a sound one can change the answer.
