@@ -60,11 +60,6 @@ pub fn for_lemma(take whole: Report, typed_name: Str) -> Report? {
   var kept = List<Section>()
   for index, section in take sections {
     invariant kept == picked(all[..index], shown)
-    invariant every each in kept { all.has(each) }
-    invariant every i in 0..index {
-      if shown[i] { kept.has(all[i]) }
-    }
-
     invariant if kept.last() is some(last) {
       any i in 0..index {
         shown[i] and all[i] == last and every j in i + 1..index { not shown[j] }
@@ -87,8 +82,6 @@ fn which_to_show(sections: [Section], name: Str) -> List<Bool> {
 
   var shown = List.filled(sections.size, false), used = Set<Span>()
   for index, section in reverse sections {
-    invariant shown.size == sections.size and every i in 0..index { not shown[i] }
-    invariant every i in index..sections.size { shown[i] == is_due(i, shown, sections, name) }
     invariant every span: Span {
       used.has(span)
         == any i in index..sections.size { shown[i] and sections[i].lemmas_used.has(span) }

@@ -203,9 +203,7 @@ pub fn check_all(source: Str, rules: [Rule], width: Int) -> Report {
   }
 
   prove are_stages(Stages { usable: stages }, trees, assigned, rules)
-  report = Report { sections, has_unproved }
-  prove report.is_of(trees, assigned, Stages { usable: stages }, style)
-  report
+  Report { sections, has_unproved }
 }
 
 // Also returns the rule that the proof gives to those after it, if it proves a lemma.

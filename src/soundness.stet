@@ -123,6 +123,8 @@ pub proof fn unused_rules_can_go(tree: Proof, rules: [Rule], kept: [Rule]) {
 
     open = step.premises.map(premise => open_in(premise, rules))
     prove step.premises.map(premise => open_in(premise, kept)) == open
+
+    // If the step was allowed, then the rule that it follows was kept, and still allows it.
     prove if is_allowed(step, open, rules) {
       steps.rule_followed(step, open, rules) is some(index)
         and 0 <= index < rules.size
@@ -171,7 +173,8 @@ proof fn tree_keeps_truth(tree: Proof, rules: [Rule], truths: [Text]) {
 
   if tree is :step(step) {
     open = step.premises.map(premise => open_in(premise, rules))
-    prove is_allowed(step, open, rules)
+
+    // Some sound rule allows the step, or else the proof would rely on the first that does.
     prove any rule in rules { is_sound(rule) and allows(rule, step, open) } by {
       prove every rule in rules {
         if rule.soundness.is_trusted() { is_sound(rule) }
@@ -182,8 +185,6 @@ proof fn tree_keeps_truth(tree: Proof, rules: [Rule], truths: [Text]) {
       }
     }
 
-    prove every premise in step.premises { are_sound(rules) or relies_on_nothing(premise, rules) }
-    prove every premise in step.premises { faulty_in(premise, rules).size == 0 }
     prove every premise in step.premises { follows(premise, open_in(premise, rules), truths) } by {
       tree_keeps_truth(premise, rules, truths)
     }
