@@ -52,9 +52,6 @@ The owner has settled the earlier ones, which are under "Decided by the owner" b
 - If proofs end side by side below a heading, it belongs to the leftmost.
 - An open assumption's label makes no difference to whether it's among a lemma's premises.
 - A step that uses a lemma needs all of its premises, even one that its proof left unused.
-- A step that isn't faulty follows the first sound rule or lemma that allows it, or else the one that it
-  relies on. `--only` counts a lemma as used only if a step follows it. So a faulty step uses none, and
-  nor does one that a sound rule allows.
 - The argument after `--only` is always the name, even if it starts with a dash, as `->I` does.
 - With `--only`, a file with no proofs gets one message that says both that it has no proofs and that it
   has no lemma of that name.

@@ -6,11 +6,12 @@ and redraws each proof compactly. A result can be stated as a lemma, proved once
 
 Build it with `stet build`, which writes `tmp/main`, and copy that to your PATH as `prooftree`.
 
-    prooftree [--width N] RULES [PROOFS]
+    prooftree [--width N] [--only NAME] RULES [PROOFS]
 
 With no PROOFS, it reads standard input. It exits with 0 if every proof is proved, 1 if a step is faulty
 or a lemma isn't proved, 2 if a file can't be read or understood, and 3 if output was lost. If the
-reader of a pipe closes it early, as `head` does, it stops quietly with 141.
+reader of a pipe closes it early, as `head` does, it stops quietly with 141. `--only` narrows the report
+and the exit code to [one lemma](#working-on-one-lemma).
 
     $ prooftree examples/classical.rules examples/mistakes.proof
     # Proof 1, which ends on line 7
@@ -128,6 +129,22 @@ can't use, whether that one failed, comes later or is the one being proved:
 
     #   Lemma MT, on line 3, isn't proved before this proof.
 
+## Working on one lemma
+
+    $ prooftree --only MT examples/classical.rules examples/lemma.proof
+
+The report then has the section of each lemma named `MT`, proved or not, and ends with the last of them.
+It also has the earlier lemmas that those use, directly or through others, so **you can still save it and
+check it again.** All other proofs are left out. A step uses the first sound rule or lemma that allows it,
+or else the first that allows it at all, and a faulty step uses none.
+
+Each section is just as in the full report, with the same number, places, tags, warnings and signs. The
+whole file is still read and checked, so it takes as long, and a problem anywhere in it is still refused.
+
+The exit code is 0 if every lemma of that name is proved, and 1 if any isn't, whatever faults other proofs
+have. If no heading has the name, even if a rule does, there's no report and it exits with 2. Names match
+letter for letter, as a step's does. Quote one that your shell would read, as in `--only '->E'`.
+
 ## Warnings about unsound rules
 
 Each rule is tried against the classical truth tables. A row gives true or false to each of its
@@ -193,7 +210,7 @@ Proved, of lemmas, once their headings have been read:
 - If a proof has no faults, your rules alone derive its conclusion from its open assumptions, whichever
   lemmas it uses. "Derive" is as in the textbooks, and is defined in src/derivation.stet.
 
-Proved, of the report:
+Proved, of the full report:
 
 - It has a section for each proof, in order. That ends with "Not proved" if a step is faulty, or if its
   lemma has another conclusion or doesn't assume an open formula, and it gives those formulas. Otherwise
@@ -201,8 +218,19 @@ Proved, of the report:
 - Just above that line is a warning for each rule that the proof relies on, directly or through a lemma,
   in the order that the rules were read. Each has its rule's name and place, and for an unsound rule,
   every placeholder's value on the row that was kept.
-- Apart from `--help`, an exit code of 0 means that every proof is proved and 1 that some proof isn't,
+- Apart from `--help` and `--only`, an exit code of 0 means that every proof is proved and 1 that some proof isn't,
   and in both cases the whole report was sent to standard output.
+
+Proved, of `--only`:
+
+- The report has the section of each lemma of that name, those of the earlier lemmas that a section in it
+  uses, and no others. They're the full report's own sections, unchanged and in order, and the last is of
+  that name.
+- Apart from `--help`, an exit code of 0 means that every lemma of that name is proved and 1 that one
+  isn't, and in both cases that report was sent to standard output. Once the file has been checked, it
+  exits with 2 exactly when no lemma has the name.
+- A proof has the same faulty steps and open assumptions without the lemmas that it doesn't use. That
+  the printed report checks the same again is only tested.
 
 Only tested:
 
@@ -211,7 +239,7 @@ Only tested:
 - Reading and printing a formula. The proofs above use the program's own reader and printer, so they
   would miss a mistake in either.
 - Finding, reading and printing a heading, and that checking the report again gives the same lemmas and
-  the same last lines.
+  the same last lines, with or without `--only`.
 - Turning a rule's tree into a rule, with its place and in the order of the bars, and passing on the
   right files and width from the command line.
 - That a warning's placeholders are sorted, that its row is the first that fails, and that a section has
