@@ -173,15 +173,16 @@ RAA gets no warning even if you meant your logic to be intuitionistic.
 
 ## What's proved, and what's tested
 
-The proofs start from the statements and bars found on each line, and end at the exit code. They're
-about runs that finish.
+Stet's compiler proves the rules below about prooftree itself. They all assume that the jobs under "Only
+tested" are done right, such as finding what's on each line and reading a formula. They don't cover
+`--help`, a refused command line or a run that doesn't finish.
 
 Proved, for any file of proofs that's accepted:
 
-- Each statement and bar that was found is in the trees once. Each premise is on the line above its
-  bar, each conclusion is on the line below, and both share a column with it.
-- Joining puts each continued branch in place of a premise with the same tag and formula. It drops no
-  bar or assumption, and uses none twice.
+- Each statement and bar is in the trees once. Each premise is on the line above its bar, each
+  conclusion is on the line below, and both share a column with it.
+- Each branch that's continued elsewhere takes the place of a premise with the same tag and formula. No
+  bar or assumption is dropped, and none is used twice.
 - Each bar becomes a step that's checked, with the name and labels at its edge and with its own
   premises and conclusion.
 
@@ -191,63 +192,62 @@ are over it, in order.
 
 Proved, for any proof and rules once they have been read, where a lemma that it can use counts as a rule:
 
-- A step is found faulty exactly when one of its labels closes nothing, or no rule of its name fits it
-  with each placeholder standing for one formula in its premises, its conclusion and the assumptions
-  that it closes.
+- A step is found faulty exactly when one of its labels closes nothing, or no rule of its name fits it.
+  To fit, each placeholder has to stand for one formula throughout the step's premises, its conclusion
+  and the assumptions that it closes.
 - The open assumptions are exactly those that no correct step below them on their own branch closes.
 - Neither of those depends on whether a rule is sound, so a warning changes neither.
-- A rule in your file is left untried exactly when it has over 16 placeholders. Any other there is found
-  unsound exactly when it fails on some row, and it does fail on the row that's kept for its warning.
+- A rule in your file is left untried exactly when it has over 16 placeholders. A rule that's tried is
+  found unsound exactly when it fails on some row, and it does fail on the row that its warning shows.
 - Whatever the rules are, a proof with no faults and no warning has a conclusion that's true whenever
   its open assumptions are. So does any proof with no faults, if all the rules in your file agree with
   the classical truth tables. Both hold through any chain of lemmas.
 
-Proved, of lemmas, once their headings have been read:
+Proved, of lemmas:
 
 - In a file that's accepted, each heading is given to the first proof that ends below it.
-- A proof can use just your rules and then the lemmas that are proved before it, in order. Each has its
-  heading's name, premises and conclusion, closes nothing, and relies on just what its proof does.
+- A proof can use just your rules and then the lemmas that are proved before it, in order.
+- Used as a rule, a lemma has its heading's name, premises and conclusion, and closes nothing. It relies
+  on the same unsound or untried rules as its proof does.
 - If a proof has no faults, your rules alone derive its conclusion from its open assumptions, whichever
   lemmas it uses. "Derive" is as in the textbooks, and is defined in src/derivation.stet.
 
 Proved, of the full report:
 
-- It has a section for each proof, in order. That ends with "Not proved" if a step is faulty, or if its
-  lemma has another conclusion or doesn't assume an open formula, and it gives those formulas. Otherwise
-  it ends with "Proved", the formulas of the open assumptions and no others, and the conclusion.
-- Just above that line is a warning for each rule that the proof relies on, directly or through a lemma,
-  in the order that the rules were read. Each has its rule's name and place, and for an unsound rule,
-  every placeholder's value on the row that was kept.
-- Apart from `--help` and `--only`, an exit code of 0 means that every proof is proved and 1 that some proof isn't,
-  and in both cases the whole report was sent to standard output.
+- It has a section for each proof, in order.
+- A section ends with "Not proved" if a step is faulty. So does a lemma's, if its proof has another
+  conclusion or leaves open a formula that isn't a premise, and the line then gives those formulas.
+- Any other section ends with "Proved", the formulas of just the open assumptions, and the conclusion.
+- Just above the last line is a warning for each unsound or untried rule that the proof relies on,
+  directly or through a lemma, in the order that the rules were read. Each gives its rule's name and
+  place, and for an unsound rule, the value of every placeholder.
+- Without `--only`, an exit code of 0 means that every proof is proved, and 1 that some proof isn't. In
+  both cases the whole report was sent to standard output.
 
 Proved, of `--only`:
 
-- The report has the section of each lemma of that name, those of the earlier lemmas that a section in it
-  uses, and no others. They're the full report's own sections, unchanged and in order, and the last is of
-  that name.
-- Apart from `--help`, an exit code of 0 means that every lemma of that name is proved and 1 that one
-  isn't, and in both cases that report was sent to standard output. Once the file has been checked, it
-  exits with 2 exactly when no lemma has the name.
-- A proof has the same faulty steps and open assumptions without the lemmas that it doesn't use. That
-  the printed report checks the same again is only tested.
+- The report has the section of each lemma of that name, and ends with the last of them. All of its
+  sections are the full report's own, unchanged and in order.
+- Its other sections are those of the earlier lemmas that are used, directly or not. Only part of this is
+  proved: the right lemmas are found, but matching each one to its section is only tested.
+- An exit code of 0 means that every lemma of that name is proved, and 1 that one isn't. In both cases
+  that report was sent to standard output.
+- Once the file has been checked, it exits with 2 exactly when no lemma has the name.
+- A proof has the same faulty steps and open assumptions without the lemmas that it doesn't use.
 
 Only tested:
 
-- Finding the lines and comments in a file, and the statements, bars, names and columns on each line.
-  The proofs above would miss anything that was overlooked there.
-- Reading and printing a formula. The proofs above use the program's own reader and printer, so they
-  would miss a mistake in either.
-- Finding, reading and printing a heading, and that checking the report again gives the same lemmas and
-  the same last lines, with or without `--only`.
-- Turning a rule's tree into a rule, with its place and in the order of the bars, and passing on the
-  right files and width from the command line.
+- Reading the command line, refusing a bad one, and passing on the right files and width.
+- Finding the lines, comments and headings in a file, and the statements, bars, names and columns on
+  each line.
+- Reading and printing a formula or a heading.
+- That checking the report again gives the same lemmas and the same last lines, with or without `--only`.
+- Turning a rule's tree into a rule, with its place and in the order of the bars.
 - That a warning's placeholders are sorted, that its row is the first that fails, and that a section has
   no other warnings further up.
-- That a whole file which is well drawn is accepted, and that its premises stay in order from line to
-  line. For tags, every way to put two of them on three steps is compared with a plain model.
-- The report's lists of faults and open assumptions, with their places and wording, and the lemmas that
-  a step is told it can't use. So is the order of the formulas that a lemma doesn't assume.
+- That a whole file which is well drawn is accepted, and that its premises stay in order from line to line.
+- The rest of a section's words: its title, its lists of faults and open assumptions with their places,
+  the lemmas that a step is told it can't use, and the order of the formulas that a lemma doesn't assume.
 - The redrawing, on generated proofs: it reads back as the same proof, each mark is on its own step, and
   a piece goes past `--width` only as far as its last step would by itself.
 
