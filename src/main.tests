@@ -1306,3 +1306,22 @@ test "a name that no lemma has is given back as it was typed" with scenarios {
 test "--help gives --only" with scenarios {
   with_tool(() => { expect run_command("--help").stdout.contains("--only NAME") })
 }
+
+const mistyped_goal = """
+  Lemma fst: A & B |- A
+  A & B
+  ----- &E
+    A
+
+  Lemma goal: P & Q |- P
+  P | Q
+  ----- fst
+    P
+  """
+
+test "a second --only is refused, even with the same name" with scenarios {
+  with_tool(() => {
+    ran = run_on_thesis("--only goal --only {each("fst", "goal")}", mistyped_goal)
+    expect ran.exit_code == 2 and ran.stdout == "" and ran.stderr.contains("twice")
+  })
+}
