@@ -1325,3 +1325,38 @@ test "a second --only is refused, even with the same name" with scenarios {
     expect ran.exit_code == 2 and ran.stdout == "" and ran.stderr.contains("twice")
   })
 }
+
+type Asked = fst | goal | missing
+type Argument = only(Asked) | joined_only(Asked) | width
+
+test "each lemma that a command line names is reported on, or the line is refused" (
+  arguments: [Argument?; 4],
+  rules_at: u8,
+) with scenarios {
+  var words = List<Text>(), names = List<Asked>()
+  for argument in arguments {
+    match argument else continue {
+      :only(asked) => {
+        words.push("--only {asked.name}")
+        names.push(asked)
+      }
+      :joined_only(asked) => {
+        words.push("--only={asked.name}")
+        names.push(asked)
+      }
+      :width => words.push("--width 40")
+    }
+  }
+
+  words.insert(Int(rules_at) % (words.size + 1), "rules")
+  with_tool(() => {
+    ran = run_command(words.join(" "), input: mistyped_goal)
+    if names.size > 1 or names.has(:missing) {
+      expect ran.exit_code == 2 and ran.stdout == ""
+      expect ran.stderr.contains("twice") == (names.size > 1)
+    } else {
+      expect ran.exit_code == if names.has(:fst) { 0 } else { 1 }
+      expect names.all(asked => ran.stdout.contains("\nLemma {asked.name}:"))
+    }
+  })
+}
