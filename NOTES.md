@@ -53,6 +53,7 @@ The owner has settled the earlier ones, which are under "Decided by the owner" b
 - An open assumption's label makes no difference to whether it's among a lemma's premises.
 - A step that uses a lemma needs all of its premises, even one that its proof left unused.
 - The argument after `--only` is always the name, even if it starts with a dash, as `->I` does.
+- If `--width` is given more than once, the last one counts, and each has to be valid.
 - With `--only`, a file with no proofs gets one message that says both that it has no proofs and that it
   has no lemma of that name.
 - Lines end with LF or CR LF. Any other line break, such as a lone CR or U+2028, is refused inside a

@@ -144,6 +144,7 @@ whole file is still read and checked, so it takes as long, and a problem anywher
 The exit code is 0 if every lemma of that name is proved, and 1 if any isn't, whatever faults other proofs
 have. If no heading has the name, even if a rule does, there's no report and it exits with 2. Names match
 letter for letter, as a step's does. Quote one that your shell would read, as in `--only '->E'`.
+A second `--only` is refused with 2, even if it has the same name.
 
 ## Warnings about unsound rules
 

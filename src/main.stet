@@ -15,11 +15,13 @@ import ./rules { Rule }
 data Options {
   rules: cli.File,          // the rules, each drawn as one step
   proofs: cli.FileOrDash?,  // the proofs (default: standard input)
-  width: Width = 80,        // draw branches separately to stay within this many columns
+  width: List<Width>,       // draw branches separately to stay within N columns, 80 by default
   only: cli.AnyText?,       // show just the lemmas of this name, and the lemmas that they use
 }
 
 type Width = Int where it >= 1, "has to be at least 1"
+
+const default_width = 80
 
 Options is cli.Cli {
   rules as "RULES", proofs as "PROOFS", width as "-w --width", only as "--only NAME"
@@ -53,7 +55,7 @@ fn run(options: Options) -> Report {
   checked = report.check_all(
     read_source(file?.path(), name),
     loaded,
-    options.width,
+    options.width.last() else default_width,
   ) catch Problem(problem) {
     fail located(name, problem)
   }
@@ -95,7 +97,8 @@ fn main() -> u8 {
     }
   }
 
-  options = cli.read<Options>("prooftree") catch e { return cli.report(e) }
+  // Only an option that's a List can be repeated, so no lemma's name is dropped without a word.
+  options = cli.read<Options>("prooftree", reject_repeats: true) catch e { return cli.report(e) }
   checked = run(options) catch e {
     return io.report(2, "prooftree: {system.unquoted_line(e.message)}")
   }

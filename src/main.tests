@@ -84,7 +84,7 @@ fn drawings(output: Str) -> Text {
 
 test "the drawing keeps to --width, which is 80 unless it's given" with scenarios {
   with_tool(() => {
-    (option, width) = each(("", 80), (" --width 30", 30), (" -w 100", 100))
+    (option, width) = each(("", 80), (" --width 30", 30), (" -w 100", 100), (" -w 99 -w 30", 30))
     excess = each(0, 1)
 
     // In one piece, this takes `width + excess` columns.
