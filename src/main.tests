@@ -1360,3 +1360,21 @@ test "each lemma that a command line names is reported on, or the line is refuse
     }
   })
 }
+
+fn expect_refused(rules: Str, typed: Str, place: Str, words: Str) {
+  with_tool(() => {
+    write_file("my.rules", rules)
+    ran = run_command("my.rules", input: typed)
+    expect ran.exit_code == 2 and ran.stdout == ""
+    expect ran.stderr.starts_with("prooftree: {place}: ") and ran.stderr.contains(words)
+  })
+}
+
+test "a # that touches a name or a formula is refused, in either file" with scenarios {
+  numbered = "A & B\n----- R#1\n  A\n\nA & B\n----- R#2\n  B\n"
+  (rules, typed, place) = each(
+    (numbered, "P & Q\n----- R#1\n  Q\n", "my.rules:2:8"),
+    (classical, "P & Q#2\n----- &E\n  Q\n", "standard input:1:6"),
+  )
+  expect_refused(rules, typed, place, "space before")
+}
