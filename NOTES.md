@@ -25,6 +25,7 @@ The owner has settled the earlier ones, which are under "Decided by the owner" b
    lemma that failed.
 10. Checking the report again gives the same lemmas and the same last lines, with or without `--only`.
 11. `--only` never changes what I'm told about a lemma.
+12. No part of a name or a tree is lost to a comment that touches it, without my being told.
 
 ## Other rules that a user would notice
 - The steps below a faulty one are still checked, as if its conclusion were right.

@@ -51,7 +51,9 @@ any branches that fit in the columns that it needs anyway.
 - **A bar** is three or more of `-` or `─`, with the rule's name at its left or right edge, at most one
   space away. Its premises are on the line above and its conclusion on the line below, and each has to
   share at least one column with it.
-- **Two or more spaces** separate things on a line. Tabs are refused. `#` starts a comment.
+- **Two or more spaces** separate things on a line. Tabs are refused.
+- **`#` starts a comment,** at the start of a line or after a space. One that touches what's before it
+  is refused, in either file, so **a name can't have `#`.** Inside a comment, it can go anywhere.
 - **A blank line** ends a tree. A file can hold several proofs.
 - **Any formula with no bar over it is an assumption.** To close one, give it a label, as in `[P]^1`,
   and put the label on a step below it, as in `->I^1` or `|E^1,2`. A step that closes nothing has no
@@ -108,9 +110,9 @@ A heading among the proofs states a lemma. The next proof has to prove it, and l
 [examples/lemma.proof](examples/lemma.proof) also proves and uses `Lemma LEM: |- A | ~A`.
 
 **Stating.** A line is a heading if its first word is `Lemma`, and it has a colon and no bar. It has a
-name with no space, colon or `^`, then the colon, any premises, `|-` or `⊢`, and a conclusion. It counts
-as a blank line to the trees around it, and belongs to the first proof that ends below it. A branch with
-a tag isn't a proof, so it's passed over. A heading is refused if it's malformed, or if no proof ends
+name with no space, colon, `^` or `#`, then the colon, any premises, `|-` or `⊢`, and a conclusion. It
+counts as a blank line to the trees around it, and belongs to the first proof that ends below it. A branch
+with a tag isn't a proof, so it's passed over. A heading is refused if it's malformed, or if no proof ends
 before the next heading or the end of the file.
 
 **Proving.** A lemma is proved if its proof has no faulty step, ends with its conclusion, and leaves open

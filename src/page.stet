@@ -77,15 +77,34 @@ pub fn read_rows(text: Str, has_headings: Bool = false) -> List<Row> {
 
   var rows = List<Row>()
   for index, line in text.lines() {
-    (drawn, comment) = line.cut('#')
+    drawn = drawn_part(line, index + 1)
     is_skipped = has_headings and is_heading(drawn)
-    rows.push(if is_skipped { Row {} } else { read_row(drawn.trim_end(), index + 1) })
-    if comment is some(words) {
-      refuse_unclear_end(words.trim_end(), index + 1, column: width_of(drawn) + 2)
+    rows.push(if is_skipped { Row {} } else { read_row(drawn, index + 1) })
+    if line.cut('#') is (before, some(words)) {
+      refuse_unclear_end(words.trim_end(), index + 1, column: width_of(before) + 2)
     }
   }
 
   rows
+}
+
+// Returns a line without its comment, or any spaces at its end.
+fn drawn_part(text: Str, line: Int) -> Str {
+  (before, comment) = text.cut('#')
+  drawn = before.trim_end()
+  refuse_unclear_columns(drawn, line)
+  refuse_invisible(drawn, line)
+
+  // `R#1` and `R#2` would both be read as `R`.
+  if comment is not none and not drawn.is_empty() and drawn == before {
+    fail Problem {
+      line,
+      column: 1 + width_of(drawn),
+      message: "a name or a formula can't have a #, and a comment needs a space before it",
+    }
+  }
+
+  drawn
 }
 
 // An editor could show the rest of the comment as lines of a proof, which would go unchecked.
@@ -114,10 +133,8 @@ pub fn is_heading(drawn: Str) -> Bool {
 pub fn find_headings(text: Str) -> List<Statement> {
   var found = List<Statement>()
   for index, line in text.lines() {
-    drawn = line.cut('#').0.trim_end()
-    if not is_heading(drawn) { continue }
-    refuse_unclear_columns(drawn, index + 1)
-    refuse_invisible(drawn, index + 1)
+    if not is_heading(line.cut('#').0) { continue }
+    drawn = drawn_part(line, index + 1)
     words = drawn.trim_start()
     start = 1 + drawn.size - words.size
     span = Span { line: index + 1, start, end: start + width_of(words) }
@@ -130,8 +147,6 @@ pub fn find_headings(text: Str) -> List<Statement> {
 fn read_row(text: Str, line: Int) -> Row {
   claim if succeeds { result.is_on(line) }
 
-  refuse_unclear_columns(text, line)
-  refuse_invisible(text, line)
   var row = Row {}, column = 1
   for part in text.split_text(" ".repeat(gap)) {
     words = part.trim_start()
