@@ -25,7 +25,7 @@ The owner has settled the earlier ones, which are under "Decided by the owner" b
    lemma that failed.
 10. Checking the report again gives the same lemmas and the same last lines, with or without `--only`.
 11. `--only` never changes what I'm told about a lemma.
-12. No part of a name or a tree is lost to a comment that touches it, without my being told.
+12. No part of a name or a tree is lost to a comment that touches it or cuts it, without my being told.
 
 ## Other rules that a user would notice
 - The steps below a faulty one are still checked, as if its conclusion were right.
@@ -46,7 +46,9 @@ The owner has settled the earlier ones, which are under "Decided by the owner" b
 - A letter that takes up no column, such as a lone Hangul combining vowel, is refused.
 - Outside comments, a character that can't be seen is refused, such as a zero-width space, a soft hyphen
   or a variation selector. A byte order mark is allowed at the very start of a file.
-- A line with only a comment counts as blank.
+- Among the rules, a line with only a comment always counts as blank.
+- If comments cut a proof, the message gives the place of the first one's `#`. A formula's columns include
+  its brackets, label and tag, and a bar's leave out its name, just as for a premise.
 - A heading's first word ends at a space or a colon, so `Lemma: A |- A` is a heading with no name, and is
   refused. A lone `:` in a heading is its colon, and not a bar. The file of rules has no headings.
 - A heading can have any spaces around its parts, but no tab or invisible character.

@@ -54,7 +54,9 @@ any branches that fit in the columns that it needs anyway.
 - **Two or more spaces** separate things on a line. Tabs are refused.
 - **`#` starts a comment,** at the start of a line or after a space. One that touches what's before it
   is refused, in either file, so **a name can't have `#`.** Inside a comment, it can go anywhere.
-- **A blank line** ends a tree. A file can hold several proofs.
+- **A blank line** ends a tree. A file can hold several proofs. A line with only a comment counts as
+  blank, but it's refused if just comments stand between a formula and a bar below it that shares a
+  column with it. Move the comment to the end of a line, or add a blank line if the bar begins a new proof.
 - **Any formula with no bar over it is an assumption.** To close one, give it a label, as in `[P]^1`,
   and put the label on a step below it, as in `->I^1` or `|E^1,2`. A step that closes nothing has no
   label.

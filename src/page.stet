@@ -64,28 +64,46 @@ pub fn Statement.problem_at(self, offset: Size, message: Str) -> Problem {
 
 pub fn Row.is_blank(self) -> Bool { @statements.is_empty() and @bars.is_empty() }
 
+pub fn overlaps(a: Span, b: Span) -> Bool { max(a.start, b.start) < min(a.end, b.end) }
+
 pub fn width_of(text: Str) -> Int { unicode.display_width(text) }
 
 // What's drawn after the name of a faulty step.
 pub fn mark(number: Int) -> Text { "(!{number})" }
 
-// In a file that can have headings, each of them gives a blank row.
-pub fn read_rows(text: Str, has_headings: Bool = false) -> List<Row> {
+// A line with only a comment gives a blank row. So does a heading, in a file of proofs.
+pub fn read_rows(text: Str, is_proofs: Bool = false) -> List<Row> {
   claim if succeeds {
     every index, row in result { row.is_on(index + 1) }
   }
 
-  var rows = List<Row>()
+  // `comments` is at the first # of the comment lines that have just been read, if there are any.
+  var rows = List<Row>(), comments: Span? = none
   for index, line in text.lines() {
     drawn = drawn_part(line, index + 1)
-    is_skipped = has_headings and is_heading(drawn)
-    rows.push(if is_skipped { Row {} } else { read_row(drawn, index + 1) })
-    if line.cut('#') is (before, some(words)) {
-      refuse_unclear_end(words.trim_end(), index + 1, column: width_of(before) + 2)
+    row = if is_proofs and is_heading(drawn) { Row {} } else { read_row(drawn, index + 1) }
+    comment = find_comment(line, index + 1)
+    if drawn.is_empty() and comment is not none {
+      if comments is none { comments = comment }
+    } else if comments is some(first) {
+      if is_proofs and first.line > 1 { refuse_cut(rows[first.line - 2], first, row) }
+      comments = none
     }
+
+    rows.push(row)
   }
 
   rows
+}
+
+// Only comments stand between the two rows, so a bar below could go on with the proof above, or
+// begin another.
+fn refuse_cut(above: Row, comments: Span, below: Row) {
+  if above.statements.any(each => below.bars.any(bar => overlaps(each.span, bar.span))) {
+    fail comments.problem(
+      "this comment is between a formula and a bar, so move it, or add a blank line if the bar begins another proof"
+    )
+  }
 }
 
 // Returns a line without its comment, or any spaces at its end.
@@ -105,6 +123,14 @@ fn drawn_part(text: Str, line: Int) -> Str {
   }
 
   drawn
+}
+
+// Returns the span of the # that starts a line's comment, if it has one.
+fn find_comment(text: Str, line: Int) -> Span? {
+  (before, some(words)) = text.cut('#') else return none
+  start = 1 + width_of(before)
+  refuse_unclear_end(words.trim_end(), line, column: start + 1)
+  Span { line, start, end: start + 1 }
 }
 
 // An editor could show the rest of the comment as lines of a proof, which would go unchecked.
