@@ -1,11 +1,7 @@
 # Notes
 
 ## Open questions about the spec
-- Should `--only` also show the lemmas that the named one uses? The ticket leaves out "unrelated" proofs,
-  and doesn't say which are related. It does show them, since without them the report would check again
-  as faulty, against rule 10.
-
-The owner has settled the earlier ones, which are under "Decided by the owner" below.
+None. The owner has settled the earlier ones, which are under "Decided by the owner" below.
 
 ## Rules that must always hold
 1. Each premise belongs to exactly one bar. If my drawing leaves that in doubt, I'm told, and nothing
@@ -60,7 +56,7 @@ The owner has settled the earlier ones, which are under "Decided by the owner" b
 - With `--only`, a file with no proofs gets one message that says both that it has no proofs and that it
   has no lemma of that name.
 - Lines end with LF or CR LF. Any other line break, such as a lone CR or U+2028, is refused inside a
-  drawing or a comment. Only a CR, VT or FF at the end of a line, or just before its `#`, is ignored.
+  drawing or a comment. Only a CR or FF at the end of a line, or just before its `#`, is ignored.
 - Tags are shared by all the proofs in a file. Each names one branch, which is used once.
 - A file that can't be understood gets one message, for the first problem found, and no report. So does
   a file with no rules or no proofs. A malformed heading is found before any problem in a tree.
@@ -82,3 +78,5 @@ The owner has settled the earlier ones, which are under "Decided by the owner" b
   though only two of its columns are the bar's.
 - There's no limit on size. README.md says what is slow or overflows the stack.
 - A pipe that's closed early isn't lost output. The program stops quietly with 141, and not with 3.
+- `--only` also shows the lemmas that the named one uses.
+- A vertical tab is refused, even at the end of a line.

@@ -32,6 +32,12 @@ test "comments and line endings are ignored" {
   expect found("  # only a comment").is_empty()
 }
 
+test "a CR or FF is ignored at a line's end or before its #, but a vertical tab is refused" {
+  typed = each("P%", "P%# why", "P # why%")
+  expect found(typed.replace("%", each("\r", "\u{c}"))) == ["1..2 P"]
+  expect found(typed.replace("%", "\u{b}")) fails Problem { line: 1, .. }
+}
+
 test "a line that could be read in two ways is refused" {
   expect found("¬P\tQ") fails Problem {
     line: 1,
