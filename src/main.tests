@@ -1441,3 +1441,116 @@ test "a comment that neither touches nor cuts a proof counts as blank" with scen
       """,
   )
 }
+
+test "--only shows the lemma that a faulty step names, so the report can be mended" with scenarios {
+  printed = """
+    # Proof 1, which ends on line 4
+
+    Lemma fst: A & B |- A
+
+    A & B
+    ----- &E
+      A
+
+    # Open assumptions:
+    #   A & B at 2:1
+    # Proved: A & B |- A
+
+    # Proof 2, which ends on line 9
+
+    Lemma goal: P & Q |- P
+
+    P | Q
+    ----- fst (!1)
+      P
+
+    # (!1) The step at 8:1 is faulty.
+    #   fst goes from A & B to A, but premise 1 doesn't have the form A & B.
+    # Open assumptions:
+    #   P | Q at 7:1
+    # Not proved: 1 faulty step.
+    """
+  expect_excerpt("--only goal", mistyped_goal, 1, printed)
+  with_tool(() => {
+    expect run_on_thesis("", printed.replace("P | Q", "P & Q")).exit_code == 0
+  })
+}
+
+test "--only shows why an earlier lemma that a faulty step names has failed" with scenarios {
+  expect_excerpt(
+    options: "--only goal",
+    typed: """
+      Lemma fst: A & B |- A
+      A & B
+      ----- &E
+        A
+
+      Lemma snd: A & B |- B
+      A & B
+      ----- &E
+        B
+
+      Lemma deep: A & B & C |- A
+      A & B & C
+      --------- fst
+        A & B
+        ----- &I
+          A
+
+      Lemma goal: P & Q & R |- P
+      P & Q & R
+      --------- deep
+          P
+
+      Lemma deep: A & B |- B
+      A & B
+      ----- snd
+        B
+      """,
+    exit_code: 1,
+    printed: """
+      # Proof 1, which ends on line 4
+
+      Lemma fst: A & B |- A
+
+      A & B
+      ----- &E
+        A
+
+      # Open assumptions:
+      #   A & B at 2:1
+      # Proved: A & B |- A
+
+      # Proof 3, which ends on line 16
+
+      Lemma deep: A & B & C |- A
+
+      A & B & C
+      --------- fst
+        A & B
+        ----- &I (!1)
+          A
+
+      # (!1) The step at 15:3 is faulty.
+      #   &I goes from A, B to A & B, but the step has 1 premise.
+      # Open assumptions:
+      #   A & B & C at 12:1
+      # Not proved: 1 faulty step.
+
+      # Proof 4, which ends on line 21
+
+      Lemma goal: P & Q & R |- P
+
+      P & Q & R
+      --------- deep (!1)
+          P
+
+      # (!1) The step at 20:1 is faulty.
+      #   Lemma deep, on line 11, isn't proved before this proof.
+      #   Lemma deep, on line 23, isn't proved before this proof.
+      # Open assumptions:
+      #   P & Q & R at 19:1
+      # Not proved: 1 faulty step.
+      """,
+  )
+}
