@@ -156,3 +156,37 @@ test "--only gives the model's sections unchanged, and they check the same again
     expect endings_in(again.text()) == endings_in(shown.text())
   }
 }
+
+// Whether the step whose bar is on the line with this index is faulty, once it's given these
+// letters.
+fn is_faulty_once_mended(text: Str, bar: Int, premise: Letter, conclusion: Letter) -> Bool {
+  var lines = text.lines().map(line => copy line)
+  lines[bar - 1] = premise.name
+  lines[bar + 1] = conclusion.name
+  report.check_all(lines.join("\n"), read_rules(student_rules), 80)
+    .text()
+    .contains("The step at {bar + 1}:1 is faulty.")
+}
+
+test "a step that's mended in a saved --only report is judged as in the whole file" (seed: u64) {
+  var rng = random.new(seed)
+  typed = List.filled_by(12, _ => any_typed(edit rng).text()).join("\n")
+  whole = report.check_all(typed, read_rules(student_rules), 80)
+  for name in Name.all {
+    saved = excerpt.for_lemma(whole, name.name)?.text() else continue
+
+    // Each mark in a drawing is explained below it, with the step's place in the whole file.
+    lines = saved.lines()
+    marked = List
+      .filled_by(lines.size, at => at)
+      .filter(at => lines[at].starts_with("--- "))
+      .filter(at => lines[at].contains("(!"))
+    places = lines.filter_map(line => line.cut_text(") The step at ").1?.cut(':').0.to_int())
+    expect marked.size == places.size
+    for index, bar in marked {
+      (premise, conclusion) = (any_letter(edit rng), any_letter(edit rng))
+      expect is_faulty_once_mended(saved, bar, premise, conclusion)
+        == is_faulty_once_mended(typed, places[index] - 1, premise, conclusion)
+    }
+  }
+}
