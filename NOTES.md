@@ -22,6 +22,8 @@ None. The owner has settled the earlier ones, which are under "Decided by the ow
 10. Checking the report again gives the same lemmas and the same last lines, with or without `--only`.
 11. `--only` never changes what I'm told about a lemma.
 12. No part of a name or a tree is lost to a comment that touches it or cuts it, without my being told.
+13. If I mend the premises or conclusion of a faulty step in a saved `--only` report, that step is judged
+    as it would be in my whole file.
 
 ## Other rules that a user would notice
 - The steps below a faulty one are still checked, as if its conclusion were right.

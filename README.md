@@ -140,7 +140,11 @@ can't use, whether that one failed, comes later or is the one being proved:
 The report then has the section of each lemma named `MT`, proved or not, and ends with the last of them.
 It also has the earlier lemmas that those use, directly or through others, so **you can still save it and
 check it again.** All other proofs are left out. A step uses the first sound rule or lemma that allows it,
-or else the first that allows it at all, and a faulty step uses none.
+or else the first that allows it at all.
+
+A faulty step brings every lemma of its name that's earlier in the full report, proved or not, and those
+bring others in turn. So you see why a lemma failed, and if you mend that step's premises or conclusion in
+the saved report, it's judged as it would be in your whole file.
 
 Each section is just as in the full report, with the same number, places, tags, warnings and signs. The
 whole file is still read and checked, so it takes as long, and a problem anywhere in it is still refused.
@@ -233,8 +237,9 @@ Proved, of `--only`:
 
 - The report has the section of each lemma of that name, and ends with the last of them. All of its
   sections are the full report's own, unchanged and in order.
-- Its other sections are those of the earlier lemmas that are used, directly or not. Only part of this is
-  proved: the right lemmas are found, but matching each one to its section is only tested.
+- Its other sections are just those of the earlier lemmas that a section which is shown uses, or names on a
+  faulty step. For a lemma that's used, only part of this is proved: the right one is found, but matching
+  it to its section is only tested.
 - An exit code of 0 means that every lemma of that name is proved, and 1 that one isn't. In both cases
   that report was sent to standard output.
 - Once the file has been checked, it exits with 2 exactly when no lemma has the name.
@@ -247,6 +252,7 @@ Only tested:
   each line.
 - Reading and printing a formula or a heading.
 - That checking the report again gives the same lemmas and the same last lines, with or without `--only`.
+- That a faulty step which is mended in a saved `--only` report is judged as in the whole file.
 - Turning a rule's tree into a rule, with its place and in the order of the bars.
 - That a warning's placeholders are sorted, that its row is the first that fails, and that a section has
   no other warnings further up.

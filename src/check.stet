@@ -35,6 +35,14 @@ pub spec fn faulty_in(tree: Proof, rules: [Rule]) -> [Span] {
   if is_allowed(step, open, rules) { above } else { above + [step.span] }
 }
 
+// Some faulty step of the proof has this name.
+pub spec fn has_faulty(tree: Proof, rules: [Rule], name: Text) -> Bool {
+  :step(step) = tree else return false
+  open = step.premises.map(premise => open_in(premise, rules))
+  (step.rule == name and not is_allowed(step, open, rules))
+    or any premise in step.premises { has_faulty(premise, rules, name) }
+}
+
 // Some step of the proof relies on the rule that has this index.
 pub spec fn relies_on(tree: Proof, rules: [Rule], index: Int) -> Bool {
   :step(step) = tree else return false
@@ -54,6 +62,10 @@ pub spec fn follows_rule(tree: Proof, rules: [Rule], index: Int) -> Bool {
 pub fn check(tree: Proof, rules: [Rule]) -> Verdict {
   claim result.open == open_in(tree, rules)
   claim result.faults.map(fault => fault.span) == faulty_in(tree, rules)
+  claim every name: Text {
+    (any fault in result.faults { fault.rule == name }) == has_faulty(tree, rules, name)
+  }
+
   claim every index in result.followed { index < rules.size }
   claim every index in 0..rules.size {
     result.followed.has(index) == follows_rule(tree, rules, index)
@@ -72,6 +84,11 @@ pub fn check(tree: Proof, rules: [Rule]) -> Verdict {
   var open = List<List<Assumption>>(), faults = List<Fault>(), followed = List<Size>()
   for done, premise in step.premises {
     invariant open == step.premises[..done].map(each => open_in(each, rules))
+    invariant every name: Text {
+      (any fault in faults { fault.rule == name })
+        == any each in step.premises[..done] { has_faulty(each, rules, name) }
+    }
+
     invariant every index in 0..rules.size {
       followed.has(index) == any each in step.premises[..done] { follows_rule(each, rules, index) }
     }

@@ -1,6 +1,7 @@
 // Cuts a report down to the lemmas of one name.
 //
-// The lemmas that they use stay too, so that what's left can still be checked again.
+// The lemmas that they use stay too, so that what's left can still be checked again. So do all that
+// a faulty step might use once it's mended.
 import unicode
 import ./page { Span }
 import ./report { Report, Section }
@@ -10,11 +11,13 @@ spec fn states(section: Section, name: Str) -> Bool {
 }
 
 // A section is shown if it states a lemma of the name, or one that a later section that's shown
-// uses.
+// uses, or names on a faulty step.
 spec fn is_due(index: Int, shown: [Bool], sections: [Section], name: Str) -> Bool {
   heading = sections[index].heading else return false
   heading.name == name or any later in index + 1..sections.size {
-    shown[later] and sections[later].lemmas_used.has(heading.span)
+    shown[later]
+      and (sections[later].lemmas_used.has(heading.span)
+        or sections[later].faulty_names.has(heading.name))
   }
 }
 
@@ -80,17 +83,23 @@ fn is_named(section: Section, name: Str) -> Bool {
 fn which_to_show(sections: [Section], name: Str) -> List<Bool> {
   claim are_due(result, sections, name)
 
-  var shown = List.filled(sections.size, false), used = Set<Span>()
+  var shown = List.filled(sections.size, false), used = Set<Span>(), faulty_names = Set<Text>()
   for index, section in reverse sections {
     invariant every span: Span {
       used.has(span)
         == any i in index..sections.size { shown[i] and sections[i].lemmas_used.has(span) }
     }
 
+    invariant every cited: Text {
+      faulty_names.has(cited)
+        == any i in index..sections.size { shown[i] and sections[i].faulty_names.has(cited) }
+    }
+
     heading = section.heading else continue
-    if heading.name == name or used.has(heading.span) {
+    if heading.name == name or used.has(heading.span) or faulty_names.has(heading.name) {
       shown[index] = true
       used.extend(section.lemmas_used)
+      faulty_names.extend(section.faulty_names)
     }
   }
 

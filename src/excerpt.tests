@@ -50,9 +50,24 @@ test "a lemma that shares a rule's name is shown only if it spares the step a wa
   expect numbers_shown([lemma("any", ["same"]), lemma("goal", ["any"])]) == [1, 2]
 }
 
-test "a faulty step brings no lemma" {
-  expect numbers_shown([lemma("x", ["guess"]), lemma("goal", ["x"]), lemma("x", ["same"])]) == [2]
-  expect numbers_shown([lemma("x", ["same"]), lemma("goal", ["x^1"])]) == [2]
+test "a faulty step brings every earlier lemma of its name, proved or not, and no later one" {
+  expect numbers_shown([lemma("x", ["guess"]), lemma("goal", ["x"]), lemma("x", ["same"])])
+    == [1, 2]
+  expect numbers_shown([lemma("x", ["same"]), lemma("goal", ["x^1"])]) == [1, 2]
+  expect numbers_shown([lemma("same", ["any"]), lemma("same", ["any"]), lemma("goal", ["same^1"])])
+    == [1, 2, 3]
+}
+
+test "those bring others in turn, and a faulty step that isn't shown brings none" {
+  expect numbers_shown([
+    lemma("a", ["same"]),
+    lemma("b", ["guess"]),
+    lemma("c", ["same"]),
+    lemma("x", ["a", "b"]),
+    lemma("b", ["same"]),
+    lemma("aside", ["c^1"]),
+    lemma("goal", ["x", "x"]),
+  ]) == [1, 2, 4, 7]
 }
 
 test "only the lemmas of the name count toward the verdict, and all of them do" {

@@ -1,5 +1,5 @@
 // Checks each proof in a file, and puts the verdicts into words.
-import ./check { Fault, Verdict, faulty_in, follows_rule, open_in }
+import ./check { Fault, Verdict, faulty_in, follows_rule, has_faulty, open_in }
 import ./formula { Formula, Style }
 import ./goals { Outcome, is_proved }
 import ./headings { Heading }
@@ -15,8 +15,15 @@ import ./truth { Row }
 
 pub data Report { sections: List<Section>, has_unproved: Bool }
 
-// `lemmas_used` has the span of the heading of each lemma that a step of the proof follows.
-pub data Section { text: Text, heading: Heading?, is_proved: Bool, lemmas_used: List<Span> }
+// `lemmas_used` has the span of the heading of each lemma that a step of the proof follows, and
+// `faulty_names` has the name on each faulty step.
+pub data Section {
+  text: Text,
+  heading: Heading?,
+  is_proved: Bool,
+  lemmas_used: List<Span>,
+  faulty_names: List<Text>,
+}
 
 pub fn Report.text(self) -> Text {
   claim result == @sections.map(section => section.text).join("\n")
@@ -134,10 +141,17 @@ spec fn are_lemmas_used(spans: [Span], tree: Proof, rules: [Rule]) -> Bool {
   }
 }
 
+spec fn are_faulty_names(names: [Text], tree: Proof, rules: [Rule]) -> Bool {
+  opaque
+
+  every name: Text { names.has(name) == has_faulty(tree, rules, name) }
+}
+
 spec fn Section.is_of(self, tree: Proof, goal: Heading?, rules: [Rule], style: Style) -> Bool {
   @heading == goal
     and @is_proved == is_proved(tree, goal, rules)
     and are_lemmas_used(@lemmas_used, tree, rules)
+    and are_faulty_names(@faulty_names, tree, rules)
     and ends_with_outcome(@text, tree, goal, rules, style)
 }
 
@@ -247,7 +261,16 @@ fn check_one(
     .filter(index => rules[index].soundness is :derived(_))
     .map(index => rules[index].span)
   prove are_lemmas_used(lemmas_used, tree, rules)
-  section = Section { text, heading: goal, is_proved: outcome is :proved, lemmas_used }
+  faulty_names = verdict.faults.map(fault => copy fault.rule)
+  prove are_faulty_names(faulty_names, tree, rules)
+  section = Section {
+    text,
+    heading: goal,
+    is_proved: outcome is :proved,
+    lemmas_used,
+    faulty_names,
+  }
+
   if outcome is :proved and goal is some(heading) {
     proof if indexes.is_empty() { soundness.lemma_is_valid(heading, tree, rules) }
     return (section, theory.as_rule(heading, indexes))

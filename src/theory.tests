@@ -15,7 +15,7 @@ type Letter = p | q
 data Typed { goal: (Name, List<Letter>, Letter)?, start: Letter, steps: [(Name, Letter); 2] }
 
 // A rule or a proved lemma, with the names of the rules that it brings a warning for. `needs` has
-// the indexes of a lemma's proof and of all the proofs that it builds on.
+// the indexes of a lemma's proof and of all the proofs that --only shows with it.
 data Known {
   name: Name,
   premises: List<Letter>,
@@ -72,12 +72,13 @@ fn model(file: [Typed]) -> Model {
 
       is_proved = false
       for at, other in file {
-        if other.goal is some(goal) and goal.0 == name and not proved.has(at) {
-          lines.push("#   Lemma {name.name}, on line {7 * at + 1},")
-        }
+        if other.goal?.0 != name { continue }
+        if not proved.has(at) { lines.push("#   Lemma {name.name}, on line {7 * at + 1},") }
+        if at < index { needs.extend(all_needs[at]) }
       }
     }
 
+    needs = Set.of(needs).keys()
     if typed.goal is some((name, premises, conclusion)) {
       is_proved = is_proved and reached == conclusion and premises.has(typed.start)
       if is_proved {

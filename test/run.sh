@@ -143,5 +143,11 @@ chain_from missing
 check 1 lemmas
 [ "$(grep -c '^# Not proved' out)" = 2000 ]
 [ "$(grep -c "isn't proved before this proof" out)" = 3998 ]
+
+# Each faulty step brings the lemma before it, back to the one that failed first.
+cp out whole
 check 1 --only L2000 lemmas
-[ "$(grep '^Lemma ' out)" = 'Lemma L2000: A |- A' ]
+cmp out whole
+check 1 --only L1000 lemmas
+[ "$(grep -c '^Lemma ' out)" = 1000 ]
+head -n "$(wc -l < out)" whole | cmp - out
