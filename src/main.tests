@@ -1554,3 +1554,38 @@ test "--only shows why an earlier lemma that a faulty step names has failed" wit
       """,
   )
 }
+
+test "a proof that --width 1 draws in 28 columns is drawn in 28, 29 or 30" with scenarios {
+  typed = """
+    R & (Q & Q)
+    ----------- &E
+         R                  _|_
+       ------ |I            --- EFQ
+       ~P | R      [~P]^5   ~P
+       ----------------------- |E^5
+                 ~P
+    """
+  printed = """
+    # Proof 1, which ends on line 7
+
+    R & (Q & Q)
+    ----------- &E
+         R @1
+
+     R @1                _|_
+    ------ |I            --- EFQ
+    ~P | R      [~P]^5   ~P
+    ----------------------- |E^5
+              ~P
+
+    # Open assumptions:
+    #   R & (Q & Q) at 1:1
+    #   _|_ at 3:25
+    # Proved: R & (Q & Q), _|_ |- ~P
+    """
+  with_tool(() => {
+    expect run_command("rules --width {each(1, 28, 29, 30)}", input: typed)
+      == CommandResult { stdout: "{printed}\n" }
+    expect drawings(run_command("rules --width 31", input: typed).stdout) == "\n{typed}\n"
+  })
+}
