@@ -255,3 +255,68 @@ test "any letter that's accepted can be redrawn" {
 
   expect accepted > 40_000
 }
+
+// Draws a file's proofs, and checks that they read back together.
+fn drawings_of(trees: [Proof], width: Int) -> List<Text> {
+  var pen = Pen(:ascii, width), drawings = List<Text>()
+  for tree in trees { drawings.push(pen.redraw(tree, Marks())) }
+  expect read_proofs(drawings.join("\n")).map(read => outline(read))
+    == trees.map(tree => outline(tree))
+  drawings
+}
+
+// Tries each proof at the very width that it takes with a width of 1, and just above that.
+fn expect_none_wider_than_needed(trees: [Proof]) {
+  needed = drawings_of(trees, 1).map(text => widest_line(text))
+  for width in Set.of(needed.flat_map(least => [least, least + 1])) {
+    for index, text in drawings_of(trees, width) {
+      if needed[index] <= width { expect widest_line(text) <= width }
+    }
+  }
+}
+
+test "any proof in a file fits in the columns that a width of 1 draws it in" (seed: u64) {
+  var rng = random.new(seed), steps = 0
+  expect_none_wider_than_needed(
+    List.filled_by(6, _ => Proof.step(any_step(edit rng, 2, edit steps)))
+  )
+}
+
+// Gives a file that has one proof several times, and then another.
+fn after_copies(count: Int, first: Str, last: Str) -> List<Proof> {
+  read_proofs("{"{first}\n\n".repeat(count)}{last}")
+}
+
+test "a proof fits in those columns even if its tags would be shorter than at a width of 1" {
+  split_only_at_1 = "P & Q & R\n--- x\nP\n--- x\nP"
+  wider_with_short_tags = """
+     P         ~P | R      R   P -> Q & R
+    --- |E^1   ------ &E   -------------- &E
+     P          _|_              P
+     -------------- &I         ----- &I
+       P -> Q & R              P & Q
+       ----------------------------- &E
+                    _|_
+    """
+  expect_none_wider_than_needed(after_copies(each(0..=11), split_only_at_1, wider_with_short_tags))
+}
+
+test "a proof fits in those columns even if its tags would be longer than at a width of 1" {
+  split_more_at_21 = """
+     R      P -> Q & R
+    --- x   ---------- x^1
+     R          R
+    --- &I^1   --- x
+    _|_        _|_
+    -------------- EFQ^1
+          P
+    """
+  just_21_wide = """
+    P & Q & R & S & T
+           --- x
+            R      P & Q & ~R
+            ----------------- x^1
+                   ~Q
+    """
+  expect_none_wider_than_needed(after_copies(each(0..=11), split_more_at_21, just_21_wide))
+}
