@@ -6,7 +6,17 @@ import ./page { Span, width_of }
 import ./proofs { Proof, Step }
 
 // One pen draws all the proofs of a file, so that no two branches get the same tag.
-pub type Pen { style: Style, width: Int, tags_used: Int = 0, pieces: List<Text> = [] }
+pub type Pen { style: Style, width: Int, tags_used: Int = 0 }
+
+// One way to draw a proof, whose tags come after `tags_before`. `cuts` has the bar and the index of
+// each premise whose branch is drawn on its own.
+type Draft {
+  style: Style,
+  width: Int,
+  tags_before: Int,
+  pieces: List<Text> = [],
+  cuts: List<(Span, Int)> = [],
+}
 
 // The number of each faulty step, by its bar.
 pub type Marks = Map<Span, Int>
@@ -14,14 +24,26 @@ pub type Marks = Map<Span, Int>
 pub fn Pen.new(style: Style, width: Int) -> Pen { Pen { style, width } }
 
 pub fn Pen.redraw(edit self, tree: Proof, marks: Marks) -> Text {
-  // Any branch may turn out to need a tag, so each leaves room for the longest that it could get.
-  tag_room = width_of(tag(@tags_used + step_count(tree)))
-  trunk = @draw(tree, marks, tag_room, is_trunk: true)
-  @pieces.push(trunk.text())
-  replace(edit @pieces, []).join("\n")
+  drawn = @draft(tree, marks, @width, @tags_used)
+  @tags_used = drawn.tags_used()
+  drawn.text()
 }
 
-fn Pen.draw(
+fn Pen.draft(self, tree: Proof, marks: Marks, width: Int, tags_before: Int) -> Draft {
+  var draft = Draft { style: @style, width, tags_before }
+
+  // Any branch may turn out to need a tag, so each leaves room for the longest that it could get.
+  tag_room = width_of(tag(tags_before + step_count(tree)))
+  trunk = draft.draw(tree, marks, tag_room, is_trunk: true)
+  draft.pieces.push(trunk.text())
+  draft
+}
+
+fn Draft.text(self) -> Text { @pieces.join("\n") }
+
+fn Draft.tags_used(self) -> Int { @tags_before + @cuts.size }
+
+fn Draft.draw(
   edit self,
   tree: Proof,
   marks: Marks,
@@ -46,7 +68,7 @@ fn Pen.draw(
 }
 
 // Moves the widest branches elsewhere, until the step fits or is as narrow as a bare step would be.
-fn Pen.cut_to_fit(edit self, step: Step, edit premises: List<Drawing>, foot: Foot) {
+fn Draft.cut_to_fit(edit self, step: Step, edit premises: List<Drawing>, foot: Foot) {
   if drawing.step_width(premises, foot) <= @width { return }
   branches = List
     .filled_by(premises.size, index => index)
@@ -58,25 +80,25 @@ fn Pen.cut_to_fit(edit self, step: Step, edit premises: List<Drawing>, foot: Foo
   var bare = List<Drawing>()
   for index, premise in step.premises {
     bare.push(match branches.find(index) {
-      some(earlier) => @stand_in(premise, @tags_used + earlier + 1)
+      some(earlier) => @stand_in(premise, @tags_used() + earlier + 1)
       none => premises[index]
     })
   }
 
-  own_tag = tag(@tags_used + branches.size + 1)
+  own_tag = tag(@tags_used() + branches.size + 1)
   bare_foot = Foot { ..foot, room_after: min(foot.room_after, width_of(own_tag)) }
 
   goal = max(@width, drawing.step_width(bare, bare_foot))
   for index in branches {
     if drawing.step_width(premises, foot) <= goal { return }
-    @tags_used += 1
-    var branch = replace(edit premises[index], @stand_in(step.premises[index], @tags_used))
-    branch.add_to_conclusion(tag(@tags_used))
+    @cuts.push((step.span, index))
+    var branch = replace(edit premises[index], @stand_in(step.premises[index], @tags_used()))
+    branch.add_to_conclusion(tag(@tags_used()))
     @pieces.push(branch.text())
   }
 }
 
-fn Pen.stand_in(self, branch: Proof, number: Int) -> Drawing {
+fn Draft.stand_in(self, branch: Proof, number: Int) -> Drawing {
   drawing.leaf(branch.formula().show(@style) + tag(number))
 }
 
