@@ -1,7 +1,10 @@
 # Notes
 
 ## Open questions about the spec
-None. The owner has settled the earlier ones, which are under "Decided by the owner" below.
+- Is a tag in letters acceptable, in the rare case below where the next number is too long? With numbers
+  alone, a proof can't always both fit in `--width` and keep its shape, as the ticket asks.
+
+The owner has settled the earlier ones, which are under "Decided by the owner" below.
 
 ## Rules that must always hold
 1. Each premise belongs to exactly one bar. If my drawing leaves that in doubt, I'm told, and nothing
@@ -64,6 +67,10 @@ None. The owner has settled the earlier ones, which are under "Decided by the ow
   a file with no rules or no proofs. A malformed heading is found before any problem in a tree.
 - The output uses `¬ ∧ ∨ → ⊥ ─ ⊢` if the proofs have any of `¬ ∧ ∨ → ⊃ ⊥ ─` outside comments, or `⊢` in
   a heading, and ASCII otherwise. The redrawing drops comments, and numbers its own tags.
+- Tags are numbered in order through the report. But the next number can be longer or shorter than the one
+  that a proof would have had at `--width 1`, or with no earlier proof split that way. If that would push it
+  past the width, or change the shape of one that fits, it gets tags of the right length in letters, as `@b`.
+- A proof that's too wide even at `--width 1` isn't split that way, though that might be narrower.
 
 ### Decided by the owner
 - A proof that relies on an unsound rule gets a warning, and so does one that relies on a rule with over

@@ -36,7 +36,9 @@ and the exit code to [one lemma](#working-on-one-lemma).
 Places are given as line:column in your file. The output is itself a file of proofs, so you can save
 it, mend it and check it again. The redrawing joins your branches, and splits them again to stay
 within `--width` (80 by default). A single step that's wider than that is drawn whole, and keeps
-any branches that fit in the columns that it needs anyway.
+any branches that fit in the columns that it needs anyway. If that leaves a proof too wide, and
+`--width 1` would make it fit, it's split as for `--width 1` instead. So whenever `--width 1` draws
+a proof within N columns, `--width N` does too.
 
 ## Typing a proof
 
@@ -249,7 +251,7 @@ Only tested:
 
 - Reading the command line, refusing a bad one, and passing on the right files and width.
 - Finding the lines, comments and headings in a file, and the statements, bars, names and columns on
-  each line.
+  each line. That includes refusing a comment that touches something or cuts a proof.
 - Reading and printing a formula or a heading.
 - That checking the report again gives the same lemmas and the same last lines, with or without `--only`.
 - That a faulty step which is mended in a saved `--only` report is judged as in the whole file.
@@ -260,7 +262,8 @@ Only tested:
 - The rest of a section's words: its title, its lists of faults and open assumptions with their places,
   the lemmas that a step is told it can't use, and the order of the formulas that a lemma doesn't assume.
 - The redrawing, on generated proofs: it reads back as the same proof, each mark is on its own step, and
-  a piece goes past `--width` only as far as its last step would by itself.
+  a piece goes past `--width` only as far as its last step would by itself. It fits whenever `--width 1`
+  would make it fit.
 
 ## Large input
 

@@ -320,3 +320,59 @@ test "a proof fits in those columns even if its tags would be longer than at a w
     """
   expect_none_wider_than_needed(after_copies(each(0..=11), split_more_at_21, just_21_wide))
 }
+
+// Changes each character of each tag to `#`, and so keeps only the shape and the columns.
+fn with_tags_hidden(text: Str) -> Text {
+  var out = "", is_in_tag = false
+  for c in text.chars {
+    is_in_tag = c == '@' or (is_in_tag and not c.is_space())
+    out.push_char(if is_in_tag { '#' } else { c })
+  }
+
+  out
+}
+
+const narrowed_at_28 = """
+  R & (Q & Q)
+  ----------- &E
+       R                  _|_
+     ------ |I            --- EFQ
+     ~P | R      [~P]^5   ~P
+     ----------------------- |E^5
+               ~P
+  """
+
+const split_at_28 = """
+   P
+  --- x
+   R      [P & Q]^1   P & Q
+   ------------------------ x^1
+              ~Q
+  """
+
+test "a drawing that fits keeps its shape, however many tags narrower ones have used" {
+  whole_at_28 = """
+     R          R
+    --- &I^1   --- x^1
+    _|_        ~Q        [P]^1
+    -------------------------- EFQ
+              ~P | R
+    """
+  last = each(split_at_28, whole_at_28)
+  drawings = drawings_of(after_copies(each(1..=11), narrowed_at_28, last), 28)
+  alone = drawings_of(read_proofs(last), 28)[0]
+  expect with_tags_hidden(drawings[drawings.size - 1]) == with_tags_hidden(alone)
+}
+
+test "tags run on through narrow drawings, and are letters only if a number would be too long" {
+  (count, tag) = each((1, "2"), (8, "9"), (9, "b"))
+  typed = "{split_at_28}\n\n{narrowed_at_28}"
+  drawings = drawings_of(after_copies(count, narrowed_at_28, typed), 28)
+  for index in 0..count { expect drawings[index].count("R @{index + 1}") == 2 }
+  expect drawings[count].count("R @{tag}") == 2
+  expect drawings[count + 1].count("R @{min(count + 2, 10)}") == 2
+}
+
+test "a proof that's too wide either way keeps its usual drawing" {
+  expect redrawn([narrowed_at_28], 27).join("\n") == narrowed_at_28
+}
