@@ -57,8 +57,9 @@ a proof within N columns, `--width N` does too.
 - **`#` starts a comment,** at the start of a line or after a space. One that touches what's before it
   is refused, in either file, so **a name can't have `#`.** Inside a comment, it can go anywhere.
 - **A blank line** ends a tree. A file can hold several proofs. A line with only a comment counts as
-  blank, but it's refused if just comments stand between a formula and a bar below it that shares a
-  column with it. Move the comment to the end of a line, or add a blank line if the bar begins a new proof.
+  blank. But a file of proofs is refused if just comments stand between a formula and a bar below it that
+  shares a column with it. Move the comment to the end of a line, or add a blank line if the bar begins a
+  new proof.
 - **Any formula with no bar over it is an assumption.** To close one, give it a label, as in `[P]^1`,
   and put the label on a step below it, as in `->I^1` or `|E^1,2`. A step that closes nothing has no
   label.
@@ -267,9 +268,9 @@ Only tested:
 
 ## Large input
 
-Depth is limited only by the stack. A branch of 10,000 steps takes under a second, and one of 40,000
-can take ten. One of 100,000 steps, or a formula nested 100,000 deep, can stop the program with "the
-recursion is too deep" and exit code 101.
+There's no limit on size, and depth is limited only by the stack. A branch of 10,000 steps takes under a
+second, and one of 40,000 can take ten. One of 100,000 steps, or a formula nested 100,000 deep, can stop
+the program with "the recursion is too deep" and exit code 101.
 
 If a rule's brackets have many placeholders that are in none of its premises or its conclusion, every
 way to match them is tried. Seven can take a second, and eight far longer.
