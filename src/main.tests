@@ -5,7 +5,7 @@ const classical: Str = embed "../examples/classical.rules"
 const right = "P & Q\n----- &E\nQ\n"
 const wrong = "P | Q\n----- &E\nQ\n"
 
-fn with_tool(scene: fn()) {
+pub fn with_tool(scene: fn()) {
   scenarios.run(main, autostart: false, files: [("rules", classical), ("right", right)], scene)
 }
 
@@ -1587,5 +1587,121 @@ test "a proof that --width 1 draws in 28 columns is drawn in 28, 29 or 30" with 
     expect run_command("rules --width {each(1, 28, 29, 30)}", input: typed)
       == CommandResult { stdout: "{printed}\n" }
     expect drawings(run_command("rules --width 31", input: typed).stdout) == "\n{typed}\n"
+  })
+}
+
+pub const short_rules = """
+  A    B       A & B       A & B         A         _|_
+  ------ &I    ----- &E    ----- &E    ----- |I    --- EFQ
+  A & B          A           B         B | A        A
+
+   [A]                                   [A]  [B]
+    :                                     :    :
+    B           A -> B    A        A | B  C    C
+  ------ ->I    ----------- ->E    ------------- |E
+  A -> B             B                  C
+  """
+
+test "an idle label and an unknown rule are each marked, and an old mark is dropped"
+    with scenarios {
+  expect_report(
+    rules: short_rules,
+    typed: """
+        Q
+      ------ ->I^1
+      P -> Q      [P]^1
+      ----------------- ->E
+              Q
+             --- guess (!7)
+              R
+      """,
+    exit_code: 1,
+    printed: """
+      # Proof 1, which ends on line 7
+
+        Q
+      ------ ->I^1 (!1)
+      P -> Q              [P]^1
+      ------------------------- ->E
+                  Q
+                 --- guess (!2)
+                  R
+
+      # (!1) The step at 2:1 is faulty.
+      #   No open assumption above it has the label 1, and it can't close any on another branch.
+      #   If it's meant to close nothing, leave the label off.
+      # (!2) The step at 6:8 is faulty.
+      #   No rule is named guess.
+      # Open assumptions:
+      #   Q at 1:3
+      #   [P]^1 at 3:13, which no step below it closes
+      # Not proved: 2 faulty steps.
+      """,
+  )
+}
+
+test "a proof in mixed spellings, with a byte order mark and CR LF, is redrawn at the last --width"
+    with scenarios {
+  typed = """
+       [p₁ and q']^a      [p₁ /\\ q']^a   # both halves
+       &E ----------      &E ---------
+              q'               (p₁)
+              ---------------------&I
+                 q' & p₁
+       ----------------------->I^a
+       p₁ & q' implies q' & p₁
+    """
+  printed = """
+    # Proof 1, which ends on line 7
+
+    [p₁ & q']^a
+    ----------- &E
+        q' @1
+
+              [p₁ & q']^a
+              ----------- &E
+      q' @1       p₁
+      -------------- &I
+         q' & p₁
+    ------------------ ->I^a
+    p₁ & q' -> q' & p₁
+
+    # No assumptions are open.
+    # Proved: |- p₁ & q' -> q' & p₁
+    """
+  with_tool(() => {
+    write_file("my.rules", "{short_rules}\n")
+    write_file("my.proof", "\u{feff}{typed}\n".replace("\n", "\r\n"))
+    expect run_command("-w 99 -w 24 my.rules my.proof") == CommandResult { stdout: "{printed}\n" }
+  })
+}
+
+test "a premise over two bars exits with 2" with scenarios {
+  typed = "P & Q & R & S\n----- &E  ----- &E\n  P         S\n"
+  expect_refused(short_rules, typed, "standard input:1:1", "this premise is over 2 bars")
+}
+
+test "a branch that's used twice exits with 2" with scenarios {
+  typed = "P & Q\n----- &E\nP @a\n\nP @a   P @a\n----------- &I\n   P & P\n"
+  message = "the branch @a is already a premise on line 5"
+  expect_refused(short_rules, typed, "standard input:5:8", message)
+}
+
+test "an invisible character after a name exits with 2" with scenarios {
+  typed = "P & Q\n----- &E\u{200b}\n  P\n"
+  message = "there's an invisible character here, U+200B"
+  expect_refused(short_rules, typed, "standard input:2:9", message)
+}
+
+test "a lone CR in a comment after a formula exits with 2" with scenarios {
+  typed = "P & Q\n----- &E\n  P  # done\rQ\n"
+  expect_refused(short_rules, typed, "standard input:3:12", "only some editors end the line here")
+}
+
+test "--only says both that a file has no proofs and that it lacks the lemma" with scenarios {
+  with_tool(() => {
+    write_file("my.rules", "{short_rules}\n")
+    expect run_command("--only x my.rules", input: "# nothing yet\n")
+      == refusal("standard input: has no proofs, so it has no lemma named x")
   })
 }

@@ -1,7 +1,9 @@
 import random
+import server/scenarios { CommandResult, run_command, write_file }
 import ./branches
 import ./figure { Figure }
 import ./helpers { outline }
+import ./main { short_rules, with_tool }
 import ./notation { parse }
 import ./proofs { Assumption, read_proofs }
 
@@ -375,4 +377,63 @@ test "tags run on through narrow drawings, and are letters only if a number woul
 
 test "a proof that's too wide either way keeps its usual drawing" {
   expect redrawn([narrowed_at_28], 27).join("\n") == narrowed_at_28
+}
+
+// What's printed for `narrowed_at_28`, if it's typed after this many lines.
+fn narrowed_section(number: Int, lines_before: Int, tag: Int) -> Text {
+  """
+    # Proof {number}, which ends on line {lines_before + 7}
+
+    R & (Q & Q)
+    ----------- &E
+         R @{tag}
+
+    {"R @{tag}".pad_start(5)}                _|_
+    ------ |I            --- EFQ
+    ~P | R      [~P]^5   ~P
+    ----------------------- |E^5
+              ~P
+
+    # Open assumptions:
+    #   R & (Q & Q) at {lines_before + 1}:1
+    #   _|_ at {lines_before + 3}:25
+    # Proved: R & (Q & Q), _|_ |- ~P
+    """
+}
+
+test "a report has a tag in letters where @10 wouldn't fit, and gives @10 to the next proof"
+    with scenarios {
+  unsound = """
+                    [D]
+                     :
+     A        A      B    C
+    --- x     ------------- x
+     B              E
+    """
+  lettered = """
+    # Proof 10, which ends on line 77
+
+     P
+    --- x
+     R @b
+
+    R @b   [P & Q]^1   P & Q
+    ------------------------ x^1
+               ~Q
+
+    # Open assumptions:
+    #   P at 73:2
+    #   P & Q at 75:21
+    # Warning: x, at 14:1 in the rules, is unsound: it fails when A = true, B = false.
+    # Warning: x, at 14:11 in the rules, is unsound: it fails when A = true, B = false, C = true, D = false, E = false.
+    # Proved: P, P & Q |- ~Q
+    """
+  typed = List.filled(9, narrowed_at_28) + [split_at_28, narrowed_at_28]
+  sections = List.filled_by(9, index => narrowed_section(index + 1, 8 * index, tag: index + 1))
+    + [lettered, narrowed_section(11, 78, tag: 10)]
+  with_tool(() => {
+    write_file("my.rules", "{short_rules}\n\n{unsound}\n")
+    expect run_command("--width 28 my.rules", input: "{typed.join("\n\n")}\n")
+      == CommandResult { stdout: "{sections.join("\n\n")}\n" }
+  })
 }
