@@ -5,7 +5,8 @@ import ./figure { Figure }
 import ./helpers { outline }
 import ./main { short_rules, with_tool }
 import ./notation { parse }
-import ./proofs { Assumption, read_proofs }
+import ./page { Span, width_of }
+import ./proofs { Assumption, Step, read_proofs }
 
 fn redrawn(lines: [Str], width: Int = 80) -> List<Text> {
   [tree] = read_proofs(lines.join("\n")) else panic("it's one proof")
@@ -124,7 +125,7 @@ test "a redrawn proof reads back as the same proof" (seed: u64, style: Style, wi
   expect read_proofs(text).map(read => outline(read)) == [outline(tree)]
   expect text.count("(!") == marks.size
   expect text.lines().all(line => not line.ends_with(" "))
-  expect text.lines().count(line => line.is_blank()) == pen.tags_used
+  expect text.lines().count(line => line.is_blank()) == pen.last_number
 
   // No step that `any_step` makes needs more than this by itself.
   expect text.lines().all(line => width_of(line) <= max(pen.width, 150))
@@ -202,7 +203,7 @@ fn too_wide(tree: Proof, marks: Marks, style: Style, width: Int) -> List<Text> {
   text.split_text("\n\n")
     .filter(
       piece => widest_line(piece)
-        > max(width, width_alone(figure.read_figures(piece)[0], pen.tags_used))
+        > max(width, width_alone(figure.read_figures(piece)[0], pen.last_number))
     )
     .map(piece => copy piece)
 }

@@ -1,12 +1,13 @@
 // Checks each proof in a file, and puts the verdicts into words.
 import ./check { Fault, Verdict, faulty_in, follows_rule, has_faulty, open_in }
+import ./drafts { Marks }
 import ./formula { Formula, Style }
 import ./goals { Outcome, is_proved }
 import ./headings { Heading }
 import ./page { Span }
 import ./proofs { Assumption, Proof }
 import ./notation
-import ./redraw { Marks, Pen }
+import ./redraw { Pen }
 import ./rules { Rule }
 import ./soundness
 import ./steps { Part, Reason }
