@@ -1,6 +1,6 @@
 // Recovers trees from where statements and bars stand on the page. Rules and proofs are both read
 // this way.
-import ./page { Bar, Item, Problem, Row, Span, Statement, in_rows, overlaps }
+import ./page { Bar, FileKind, Item, Problem, Row, Span, Statement, in_rows, overlaps }
 
 part lemmas/figure
 
@@ -43,11 +43,11 @@ spec fn Figure.is_stacked(self) -> Bool {
 // Returns the trees in the order of their last lines. Several can stand side by side, but only if
 // they end together above a blank line. Otherwise a premise that had missed its bar would pass for
 // the conclusion of another tree.
-pub fn read_figures(text: Str, is_proofs: Bool = false) -> List<Figure> {
+pub fn read_figures(text: Str, kind: FileKind) -> List<Figure> {
   // Each statement and bar is in the trees as many times as it's on the page.
   claim if succeeds {
     every item: Item {
-      in_figures(item, result) == in_rows(item, page.read_rows(text, is_proofs))
+      in_figures(item, result) == in_rows(item, page.read_rows(text, kind))
     }
   }
 
@@ -55,7 +55,7 @@ pub fn read_figures(text: Str, is_proofs: Bool = false) -> List<Figure> {
     every tree in result { tree.above is not none and tree.is_stacked() }
   }
 
-  rows = page.read_rows(text, is_proofs) + [Row {}]
+  rows = page.read_rows(text, kind) + [Row {}]
   var trees = List<Figure>(), figures = List<Figure>(), stacks = List<Stack>()
   for done, row in rows {
     invariant if done > 0 and rows[done - 1].is_blank() { figures.is_empty() and stacks.is_empty() }

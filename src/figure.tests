@@ -11,7 +11,7 @@ fn outline(figure: Figure) -> Text {
 }
 
 fn outlines(lines: [Str]) -> List<Text> {
-  read_figures(lines.join("\n")).map(figure => outline(figure))
+  read_figures(lines.join("\n"), :rules).map(figure => outline(figure))
 }
 
 test "the bars' widths decide which premises they have" {
@@ -102,8 +102,8 @@ test "on every small page that's accepted, each statement and bar is in the tree
   var accepted = 0
   for number in 0..lines.size.pow(5) {
     text = List.filled_by(5, at => lines[number / lines.size.pow(at) % lines.size]).join("\n")
-    figures = read_figures(text) catch Problem(_) { continue }
-    on_page = page.read_rows(text)
+    figures = read_figures(text, :rules) catch Problem(_) { continue }
+    on_page = page.read_rows(text, :rules)
       .flat_map(row => row.statements.map(each => each.span) + row.bars.map(bar => bar.span))
     in_trees = figures.flat_map(figure => all_spans(figure))
     expect in_trees.size == on_page.size and on_page.all(span => in_trees.has(span))
@@ -114,8 +114,8 @@ test "on every small page that's accepted, each statement and bar is in the tree
 }
 
 // Returns the outlines of a page's trees, or the problem with it.
-fn reading(lines: [Str], is_proofs: Bool) -> (List<Text>, Problem?) {
-  figures = read_figures(lines.join("\n"), is_proofs) catch problem { return ([], problem) }
+fn reading(lines: [Str], kind: FileKind) -> (List<Text>, Problem?) {
+  figures = read_figures(lines.join("\n"), kind) catch problem { return ([], problem) }
   (figures.map(figure => outline(figure)), none)
 }
 
@@ -124,12 +124,12 @@ test "a comment line never changes a proof's tree without a word, wherever it's 
   var accepted = 0
   for number in 0..lines.size.pow(5) {
     typed = List.filled_by(5, at => lines[number / lines.size.pow(at) % lines.size])
-    (trees, none) = reading(typed, is_proofs: true) else continue
+    (trees, none) = reading(typed, :proofs) else continue
     accepted += 1
     for at in 0..=typed.size {
       var commented = copy typed
       commented.insert(at, "# why")
-      (found, problem) = reading(commented, is_proofs: true)
+      (found, problem) = reading(commented, :proofs)
       expect found == trees or problem is not none
     }
   }
@@ -138,7 +138,7 @@ test "a comment line never changes a proof's tree without a word, wherever it's 
 }
 
 test "comments are blank, unless nothing else parts a proof's formula from a bar in its columns" {
-  is_proofs = each(true, false)
+  kind = each(FileKind.all)
   fillers = ["# why", "   # why", "", "   ", "Lemma x: A |- A # why"]
   for number in 0..fillers.size.pow(3) {
     between = List.filled_by(3, at => fillers[number / fillers.size.pow(at) % fillers.size])
@@ -149,11 +149,11 @@ test "comments are blank, unless nothing else parts a proof's formula from a bar
         above: List<Str> = ["   ---x", "   AB"]
         below: List<Str> = [bar, conclusion]
         gap = copy between[..count]
-        (found, problem) = reading(above + gap + below, is_proofs)
-        if is_proofs and gap.all(line => line.trim().starts_with("#")) and 1 <= indent <= 4 {
+        (found, problem) = reading(above + gap + below, kind)
+        if kind is :proofs and gap.all(line => line.trim().starts_with("#")) and 1 <= indent <= 4 {
           expect problem?.line == 3 and problem?.column == gap[0].size - "why".size - 1
           expect problem?.message.contains("blank line") == true
-        } else if is_proofs or not gap.has(fillers[4]) {
+        } else if kind is :proofs or not gap.has(fillers[4]) {
           expect found == ["x() AB", "name() C"]
         }
       }

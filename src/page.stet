@@ -20,6 +20,9 @@ pub type Stroke = solid(edge: Text) | dots
 
 pub data Row { statements: List<Statement> = [], bars: List<Bar> = [] }
 
+// Only a file of proofs has headings, or is refused where comments cut a tree.
+pub type FileKind = rules | proofs
+
 // Anything that's typed on a page. Claims count these, to say that none is lost or repeated.
 pub type Item = statement(Statement) | bar(Bar)
 
@@ -72,7 +75,7 @@ pub fn width_of(text: Str) -> Int { unicode.display_width(text) }
 pub fn mark(number: Int) -> Text { "(!{number})" }
 
 // A line with only a comment gives a blank row. So does a heading, in a file of proofs.
-pub fn read_rows(text: Str, is_proofs: Bool = false) -> List<Row> {
+pub fn read_rows(text: Str, kind: FileKind) -> List<Row> {
   claim if succeeds {
     every index, row in result { row.is_on(index + 1) }
   }
@@ -81,12 +84,12 @@ pub fn read_rows(text: Str, is_proofs: Bool = false) -> List<Row> {
   var rows = List<Row>(), comments: Span? = none
   for index, line in text.lines() {
     drawn = drawn_part(line, index + 1)
-    row = if is_proofs and is_heading(drawn) { Row {} } else { read_row(drawn, index + 1) }
+    row = if kind is :proofs and is_heading(drawn) { Row {} } else { read_row(drawn, index + 1) }
     comment = find_comment(line, index + 1)
     if drawn.is_empty() and comment is not none {
       if comments is none { comments = comment }
     } else if comments is some(first) {
-      if is_proofs and first.line > 1 { refuse_cut(rows[first.line - 2], first, row) }
+      if kind is :proofs and first.line > 1 { refuse_cut(rows[first.line - 2], first, row) }
       comments = none
     }
 

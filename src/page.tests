@@ -1,6 +1,6 @@
 // Describes the one line of a text, with each thing's columns.
 fn found(text: Str) -> List<Text> {
-  [row] = read_rows(text) else panic("the tests have one line each")
+  [row] = read_rows(text, :rules) else panic("the tests have one line each")
   row.statements.map(statement => "{statement.span.start}..{statement.span.end} {statement.text}")
     + row.bars.map(bar => match bar.stroke {
       :solid(edge) => "{bar.span.start}..{bar.span.end} bar {edge}"
@@ -103,5 +103,9 @@ test "a character that can't be seen is refused, and not made part of a name" {
   }
 
   // Joining two files with `cat` can leave a byte order mark in the middle.
-  expect read_rows("\u{feff}# one\n\u{feff}# two\n") fails Problem { line: 2, column: 1, .. }
+  expect read_rows("\u{feff}# one\n\u{feff}# two\n", :rules) fails Problem {
+    line: 2,
+    column: 1,
+    ..,
+  }
 }

@@ -89,24 +89,24 @@ spec fn Proof.has_step_at(self, span: Span) -> Bool {
 
 pub fn read_proofs(text: Str) -> List<Proof> {
   claim if succeeds {
-    branches.join(figure.read_figures(text, is_proofs: true)) returns joined
+    branches.join(figure.read_figures(text, :proofs)) returns joined
       and result.size == joined.size
       and every i, tree in result { tree is :step(_) and tree.is_read_from(joined[i]) }
   }
 
   // No bar on the page escapes being checked, wherever its branch was drawn.
   claim if succeeds {
-    every row in page.read_rows(text, is_proofs: true) {
+    every row in page.read_rows(text, :proofs) {
       every bar in row.bars {
         any tree in result { tree.has_step_at(bar.span) }
       }
     }
   }
 
-  figures = figure.read_figures(text, is_proofs: true)
+  figures = figure.read_figures(text, :proofs)
   joined = branches.join(figures)
   trees = joined.map(drawn => read_proof(drawn))
-  proof bars_become_steps(page.read_rows(text, is_proofs: true), figures, joined, trees)
+  proof bars_become_steps(page.read_rows(text, :proofs), figures, joined, trees)
   trees
 }
 

@@ -170,7 +170,7 @@ test "each mark is on its own step, wherever that's drawn" (seed: u64, style: St
 
   // The reader drops marks, so they're disguised as part of the name.
   text = pen.redraw(tree, marks).replace("(!", "(?")
-  joined = branches.join(figure.read_figures(text))
+  joined = branches.join(figure.read_figures(text, :proofs))
   expect joined.map(drawn => drawn_marks(drawn)) == [wanted_marks(tree, marks)]
 }
 
@@ -203,7 +203,7 @@ fn too_wide(tree: Proof, marks: Marks, style: Style, width: Int) -> List<Text> {
   text.split_text("\n\n")
     .filter(
       piece => widest_line(piece)
-        > max(width, width_alone(figure.read_figures(piece)[0], pen.last_number))
+        > max(width, width_alone(figure.read_figures(piece, :proofs)[0], pen.last_number))
     )
     .map(piece => copy piece)
 }

@@ -26,7 +26,7 @@ pub fn read_rules(text: Str) -> List<Rule> {
     every rule in result { rule.soundness is not :derived(_) }
   }
 
-  figure.read_figures(text).map(drawn => read_rule(drawn))
+  figure.read_figures(text, :rules).map(drawn => read_rule(drawn))
 }
 
 // `sources` has the index of each unsound or untried rule that the lemma's proof relies on.
