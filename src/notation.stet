@@ -6,6 +6,7 @@ import scan { Scanner }
 import unicode
 import ./formula { Formula, Style, binary, negation }
 import ./page { Statement }
+import ./source { SourceLine }
 
 // `offset` counts bytes from the start of the text.
 pub data BadFormula { offset: Size, message: Text }
@@ -42,8 +43,12 @@ pub fn parse(text: Str, may_follow: Str = "two spaces before the next premise") 
 }
 
 // Output uses the signs of print only if the student does.
-pub fn style_of(source: Str) -> Style {
-  if source.lines().any(line => has_sign_of_print(line.cut('#').0)) { :unicode } else { :ascii }
+pub fn style_of(text: Str) -> Style {
+  for index, typed in text.lines() {
+    if has_sign_of_print(SourceLine(typed, index + 1).drawn) { return :unicode }
+  }
+
+  :ascii
 }
 
 fn has_sign_of_print(drawn: Str) -> Bool {

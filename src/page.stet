@@ -3,6 +3,7 @@
 // Their text is put in Unicode's composed form, so that how an accent was typed makes no
 // difference.
 import unicode
+import ./source { SourceLine }
 
 // Lines and columns count from 1, and columns are those on the screen. `end` is just past the span.
 pub data Span { line: Int, start: Int, end: Int }
@@ -80,74 +81,43 @@ pub fn read_rows(text: Str, kind: FileKind) -> List<Row> {
     every index, row in result { row.is_on(index + 1) }
   }
 
-  // `comments` is at the first # of the comment lines that have just been read, if there are any.
-  var rows = List<Row>(), comments: Span? = none
-  for index, line in text.lines() {
-    drawn = drawn_part(line, index + 1)
-    row = if kind is :proofs and is_heading(drawn) { Row {} } else { read_row(drawn, index + 1) }
-    comment = find_comment(line, index + 1)
-    if drawn.is_empty() and comment is not none {
-      if comments is none { comments = comment }
-    } else if comments is some(first) {
-      if kind is :proofs and first.line > 1 { refuse_cut(rows[first.line - 2], first, row) }
-      comments = none
-    }
-
+  var rows = List<Row>(), watch = CutWatch {}
+  for index, typed in text.lines() {
+    line = SourceLine(typed, index + 1)
+    line.refuse_unclear_drawing()
+    drawn = line.drawn
+    row = if kind is :proofs and is_heading(drawn) { Row {} } else { read_row(drawn, line.number) }
+    line.refuse_unclear_comment()
+    if kind is :proofs { watch.refuse_cut(line, row) }
     rows.push(row)
   }
 
   rows
 }
 
-// Only comments stand between the two rows, so a bar below could go on with the proof above, or
+// Is shown each line in turn. It keeps the formulas of the last one that wasn't only a comment, and
+// the # of the first comment line since then.
+type CutWatch { formulas: List<Span> = [], first_comment: Span? = none }
+
+// If only comments stand between a formula and a bar, the bar could go on with the proof above, or
 // begin another.
-fn refuse_cut(above: Row, comments: Span, below: Row) {
-  if above.statements.any(each => below.bars.any(bar => overlaps(each.span, bar.span))) {
-    fail comments.problem(
+fn CutWatch.refuse_cut(edit self, line: SourceLine, row: Row) {
+  if line.is_only_comment() {
+    if @first_comment is none { @first_comment = line.comment_sign() }
+    return
+  }
+
+  if @first_comment is some(comment)
+      and @formulas.any(formula => row.bars.any(bar => overlaps(formula, bar.span))) {
+    fail comment.problem(
       "this comment is between a formula and a bar, so move it, or add a blank line if the bar begins another proof"
     )
   }
+
+  @first_comment = none
+  @formulas.clear()
+  for statement in row.statements { @formulas.push(statement.span) }
 }
-
-// Returns a line without its comment, or any spaces at its end.
-fn drawn_part(text: Str, line: Int) -> Str {
-  (before, comment) = text.cut('#')
-  drawn = before.trim_end()
-  refuse_unclear_columns(drawn, line)
-  refuse_invisible(drawn, line)
-
-  // `R#1` and `R#2` would both be read as `R`.
-  if comment is not none and not drawn.is_empty() and drawn == before {
-    fail Problem {
-      line,
-      column: 1 + width_of(drawn),
-      message: "a name or a formula can't have a #, and a comment needs a space before it",
-    }
-  }
-
-  drawn
-}
-
-// Returns the span of the # that starts a line's comment, if it has one.
-fn find_comment(text: Str, line: Int) -> Span? {
-  (before, some(words)) = text.cut('#') else return none
-  start = 1 + width_of(before)
-  refuse_unclear_end(words.trim_end(), line, column: start + 1)
-  Span { line, start, end: start + 1 }
-}
-
-// An editor could show the rest of the comment as lines of a proof, which would go unchecked.
-fn refuse_unclear_end(comment: Str, line: Int, column: Int) {
-  (before, rest) = unicode.split_prefix_where(comment, c => not is_line_break(c))
-  if rest.is_empty() { return }
-  fail Problem {
-    line,
-    column: column + width_of(before),
-    message: "only some editors end the line here, so use a plain line ending",
-  }
-}
-
-fn is_line_break(c: Char) -> Bool { c is '\n'..='\r' | '\u{85}' | '\u{2028}' | '\u{2029}' }
 
 // `drawn` is a line without its comment.
 pub fn is_heading(drawn: Str) -> Bool {
@@ -161,12 +131,14 @@ pub fn is_heading(drawn: Str) -> Bool {
 // Returns each heading whole, whatever spaces it has inside.
 pub fn find_headings(text: Str) -> List<Statement> {
   var found = List<Statement>()
-  for index, line in text.lines() {
-    if not is_heading(line.cut('#').0) { continue }
-    drawn = drawn_part(line, index + 1)
+  for index, typed in text.lines() {
+    line = SourceLine(typed, index + 1)
+    drawn = line.drawn
+    if not is_heading(drawn) { continue }
+    line.refuse_unclear_drawing()
     words = drawn.trim_start()
     start = 1 + drawn.size - words.size
-    span = Span { line: index + 1, start, end: start + width_of(words) }
+    span = Span { line: line.number, start, end: start + width_of(words) }
     found.push(Statement { span, text: unicode.nfc(words) })
   }
 
@@ -191,35 +163,6 @@ fn read_row(text: Str, line: Int) -> Row {
   }
 
   row
-}
-
-// A tab looks different in each editor, so any guess at its width could put a premise on the wrong
-// bar.
-fn refuse_unclear_columns(text: Str, line: Int) {
-  (before, rest) =
-    unicode.split_prefix_where(text, c => c == ' ' or not (c.is_space() or c.is_unsafe_to_print()))
-  if rest.is_empty() { return }
-  what = if rest.starts_with("\t") { "a tab" } else { "an invisible character" }
-  fail Problem {
-    line,
-    column: 1 + width_of(before),
-    message: "{what} makes the columns unclear, so use plain spaces",
-  }
-}
-
-// Two names that look the same would differ, and a right step would be marked as faulty.
-fn refuse_invisible(text: Str, line: Int) {
-  (before, rest) = unicode.split_prefix_where(text, c => not is_invisible(c))
-  found = rest.chars.first() else return
-  fail Problem {
-    line,
-    column: 1 + width_of(before),
-    message: "there's an invisible character here, U+{Int(found).hex(4).upper_ascii()}, so delete it",
-  }
-}
-
-fn is_invisible(c: Char) -> Bool {
-  unicode.is_default_ignorable(c) or unicode.category(c) is :format
 }
 
 fn read_bar(words: Str, span: Span) -> Bar? {
