@@ -1,6 +1,7 @@
 import random
 import unicode
 import ./rules { read_rules }
+import ./wording { describe, last_line }
 
 const classical: Str = embed "../examples/classical.rules"
 
