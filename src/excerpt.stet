@@ -4,7 +4,8 @@
 // a faulty step might use once it's mended.
 import unicode
 import ./page { Span }
-import ./report { Report, Section }
+import ./report { Report }
+import ./sections { Section }
 
 spec fn states(section: Section, name: Str) -> Bool {
   section.heading is some(heading) and heading.name == name

@@ -2,6 +2,8 @@ import random
 import unicode
 import ./rules { read_rules }
 import ./wording { describe, last_line }
+import ./check
+import ./page
 
 const classical: Str = embed "../examples/classical.rules"
 

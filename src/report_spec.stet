@@ -6,8 +6,9 @@ import ./goals { is_proved }
 import ./headings { Heading }
 import ./page { Span }
 import ./proofs { Assumption, Proof }
-import ./report { Report, Section }
+import ./report { Report }
 import ./rules { Rule }
+import ./sections { Section }
 import ./theory { Stages, are_sources }
 import ./truth { Row }
 
