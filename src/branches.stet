@@ -5,7 +5,7 @@ import ./formula { Formula }
 import ./notation { meaning }
 import ./page { Item, Statement }
 
-part lemmas/branches
+part claim_helpers/branches
 
 // `used_on` is the line of the premise that took the branch.
 data Branch { drawn: Figure, used_on: Int? = none }

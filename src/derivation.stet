@@ -11,7 +11,7 @@ import ./rules { Premise, Rule }
 import ./steps
 import ./theory { Stages, are_stages }
 
-part lemmas/derivation
+part claim_helpers/derivation
 
 // A step follows a rule, whose placeholders are filled in by one round of bindings after another.
 spec type Derivation = assumed | step(rule: Rule, rounds: List<Bindings>, above: List<Derivation>)

@@ -2,7 +2,7 @@
 // this way.
 import ./page { Bar, FileKind, Item, Problem, Row, Span, Statement, in_rows, overlaps }
 
-part lemmas/figure
+part claim_helpers/figure
 
 // A statement, with all that's stacked on top of it.
 pub data Figure { statement: Statement, above: Frozen<Stack>? }

@@ -6,7 +6,7 @@ import ./page { Span }
 import ./proofs { Proof }
 import ./report_spec { are_faulty_names, are_lemmas_used }
 import ./rules { Rule }
-import ./soundness
+import ./guarantees
 import ./theory { are_sources, is_rule_for }
 
 // `rules` has all that the proof can use, and `sources` has the index of each that it's warned of.
@@ -47,7 +47,7 @@ pub fn Judgment.lemma(self) -> Rule? {
 
   heading = try @goal
   if not @is_proved() { return none }
-  proof if @sources.is_empty() { soundness.lemma_is_valid(heading, @tree, @rules) }
+  proof if @sources.is_empty() { guarantees.lemma_is_valid(heading, @tree, @rules) }
   theory.as_rule(heading, @sources)
 }
 

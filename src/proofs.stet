@@ -5,7 +5,7 @@ import ./formula { Formula, Style }
 import ./notation { meaning }
 import ./page { Bar, Span, Statement }
 
-part lemmas/proofs
+part claim_helpers/proofs
 
 pub type Proof = assumption(Assumption) | step(Step)
 

@@ -5,7 +5,7 @@
 import ./formula { Formula }
 import ./rules { Premise }
 
-part lemmas/truth
+part claim_helpers/truth
 
 pub const max_placeholders = 16
 
