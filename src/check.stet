@@ -4,7 +4,7 @@ import ./page { Span }
 import ./rules { Rule }
 import ./steps { Objection, is_allowed, reliance, rule_followed }
 
-pub data Fault { span: Span, rule: Text, objection: Objection }
+pub data Fault { span: Span, rule_name: Text, objection: Objection }
 
 // The open assumptions run from left to right, and each fault comes after those above it.
 // `followed` has the index of each rule that a step follows, once and in no order.
@@ -39,7 +39,7 @@ pub spec fn faulty_in(tree: Proof, rules: [Rule]) -> [Span] {
 pub spec fn has_faulty(tree: Proof, rules: [Rule], name: Text) -> Bool {
   :step(step) = tree else return false
   open = step.premises.map(premise => open_in(premise, rules))
-  (step.rule == name and not is_allowed(step, open, rules))
+  (step.rule_name == name and not is_allowed(step, open, rules))
     or any premise in step.premises { has_faulty(premise, rules, name) }
 }
 
@@ -63,7 +63,7 @@ pub fn check(tree: Proof, rules: [Rule]) -> Verdict {
   claim result.open == open_in(tree, rules)
   claim result.faults.map(fault => fault.span) == faulty_in(tree, rules)
   claim every name: Text {
-    (any fault in result.faults { fault.rule == name }) == has_faulty(tree, rules, name)
+    (any fault in result.faults { fault.rule_name == name }) == has_faulty(tree, rules, name)
   }
 
   claim every index in result.followed { index < rules.size }
@@ -85,7 +85,7 @@ pub fn check(tree: Proof, rules: [Rule]) -> Verdict {
   for done, premise in step.premises {
     invariant open == step.premises[..done].map(each => open_in(each, rules))
     invariant every name: Text {
-      (any fault in faults { fault.rule == name })
+      (any fault in faults { fault.rule_name == name })
         == any each in step.premises[..done] { has_faulty(each, rules, name) }
     }
 
@@ -107,9 +107,10 @@ pub fn check(tree: Proof, rules: [Rule]) -> Verdict {
   ruling = steps.ruling(step, open, rules)
   var above = flatten(open)
   match take ruling {
-    :faulty(objection) => faults.push(Fault { span: step.span, rule: step.rule, objection })
+    :faulty(objection) =>
+      faults.push(Fault { span: step.span, rule_name: step.rule_name, objection })
     :allowed(index) => {
-      above.retain(assumption => not steps.names(step, assumption))
+      above.retain(assumption => not steps.has_label_of(step, assumption))
       followed.push_unique(index)
     }
   }

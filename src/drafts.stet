@@ -109,7 +109,7 @@ fn step_count(tree: Proof) -> Int {
 }
 
 fn edge_of(step: Step, marks: Marks) -> Text {
-  var edge = copy step.rule
+  var edge = copy step.rule_name
   if not step.labels.is_empty() { edge.add("^{step.labels.join(",")}") }
   if marks.get(step.span) is some(number) { edge.add(" {page.mark(number)}") }
   edge

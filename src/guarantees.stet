@@ -6,9 +6,9 @@ import ./headings { Heading }
 import ./matching { Bindings, fits }
 import ./proofs { Assumption, Proof }
 import ./rules { Rule }
+import ./soundness { holds, is_true }
 import ./steps { allows, is_allowed, is_instance }
 import ./theory { Stages, are_stages, rests_on }
-import ./truth { holds, is_true }
 
 // The assumption is in the proof, and no step on the way down from it has its label.
 spec fn has_no_closer(wanted: Assumption, tree: Proof) -> Bool {
@@ -191,7 +191,7 @@ proof fn tree_keeps_truth(tree: Proof, rules: [Rule], truths: [Text]) {
 
     prove every i in 0..open.size {
       every assumption in open[i] {
-        steps.names(step, assumption) or open_in(tree, rules).has(assumption)
+        steps.has_label_of(step, assumption) or open_in(tree, rules).has(assumption)
       }
     }
 

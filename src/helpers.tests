@@ -12,7 +12,7 @@ pub fn outline(tree: Proof) -> Text {
     :step(step) => {
       labels = step.labels.map(label => "^{label}").join("")
       premises = step.premises.map(premise => outline(premise)).join(", ")
-      "{step.rule}{labels}({premises}) {step.conclusion.show(:ascii)}"
+      "{step.rule_name}{labels}({premises}) {step.conclusion.show(:ascii)}"
     }
   }
 }

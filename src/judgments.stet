@@ -1,12 +1,12 @@
 // Decides all that there is to say of one proof, before any of it is drawn or put into words.
 import ./check { Verdict }
 import ./goals { Outcome, is_proved }
+import ./guarantees
 import ./headings { Heading }
 import ./page { Span }
 import ./proofs { Proof }
 import ./report_spec { are_faulty_names, are_lemmas_used }
 import ./rules { Rule }
-import ./guarantees
 import ./theory { are_sources, is_rule_for }
 
 // `rules` has all that the proof can use, and `sources` has the index of each that it's warned of.
@@ -64,5 +64,5 @@ pub fn Judgment.lemmas_used(self) -> List<Span> {
 pub fn Judgment.faulty_names(self) -> List<Text> {
   claim are_faulty_names(result, @tree, @rules)
 
-  @verdict.faults.map(fault => copy fault.rule)
+  @verdict.faults.map(fault => copy fault.rule_name)
 }

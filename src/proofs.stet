@@ -14,7 +14,7 @@ pub data Assumption { formula: Formula, label: Text?, span: Span }
 
 // `labels` are those of the assumptions that the step closes, and `span` is its bar's.
 pub data Step {
-  rule: Text,
+  rule_name: Text,
   labels: List<Text>,
   premises: List<Proof>,
   conclusion: Formula,
@@ -60,8 +60,8 @@ spec fn Step.is_read_from(self, statement: Statement, stack: Stack) -> Bool {
 spec fn Step.has_edge_of(self, bar: Bar) -> Bool {
   :solid(edge) = bar.stroke else return false
   (name, after_name) = edge.cut('^')
-  listed = after_name else return @rule == name.trim() and @labels.is_empty()
-  @rule == name.trim() and are_listed(@labels, listed.parts(','))
+  listed = after_name else return @rule_name == name.trim() and @labels.is_empty()
+  @rule_name == name.trim() and are_listed(@labels, listed.parts(','))
 }
 
 spec fn are_listed(labels: [Text], parts: [[u8]]) -> Bool {
@@ -135,7 +135,7 @@ fn read_step(statement: Statement, stack: Stack) -> Step {
   }
 
   Step {
-    rule: name.trim(),
+    rule_name: name.trim(),
     labels,
     premises: stack.premises.map(premise => read_proof(premise)),
     conclusion: notation.parse_within(statement, 0, statement.text.size),

@@ -108,7 +108,7 @@ fn any_step(edit rng: random.Rng, depth: Int, edit steps: Int) -> Step {
 
   steps += 1
   Step {
-    rule: names[rng.below(names.size)],
+    rule_name: names[rng.below(names.size)],
     labels: List.filled_by(rng.below(3), i => "{i + 1}"),
     premises,
     conclusion: parse(formulas[rng.below(formulas.size)]),

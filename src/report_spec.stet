@@ -10,7 +10,7 @@ import ./report { Report }
 import ./rules { Rule }
 import ./sections { Section }
 import ./theory { Stages, are_sources }
-import ./truth { Row }
+import ./soundness { TruthRow }
 
 // The line says "Proved" only of a proof that's proved, and then gives its conclusion, and the
 // formulas of its open assumptions and no others.
@@ -91,7 +91,7 @@ pub spec fn is_warning(line: Str, rule: Rule) -> Bool {
   }
 }
 
-spec fn are_values_on(values: [Text], row: Row) -> Bool {
+spec fn are_values_on(values: [Text], row: TruthRow) -> Bool {
   values.size == row.placeholders.size and every i, name in row.placeholders {
     if row.truths.has(name) { values[i] == "{name} = true" } else { values[i] == "{name} = false" }
   }

@@ -1,9 +1,10 @@
-// The student's rules. Each is drawn as one step, whose letters are placeholders.
+// The rules that a step can follow: the student's own, and the lemmas that are proved. The student
+// draws each rule as one step, whose letters are placeholders.
 import ./figure { Figure }
 import ./formula { Formula }
 import ./notation
 import ./page { Span, Statement }
-import ./truth { Soundness }
+import ./soundness { Soundness, holds, soundness_of }
 
 // Several rules may have one name, and a step can then follow any of them. `span` is its bar's,
 // or for a lemma, its heading's.
@@ -38,7 +39,7 @@ pub fn derived(
   sources: [Size],
 ) -> Rule {
   proved require sources.size > 0
-    or every truths: List<Text> { truth.holds(premises, conclusion, truths) }
+    or every truths: List<Text> { holds(premises, conclusion, truths) }
 
   Rule { name, span, premises, conclusion, soundness: :derived(sources) }
 }
@@ -54,7 +55,7 @@ fn read_rule(drawn: Figure) -> Rule {
 
   premises = stack.premises.map(premise => read_premise(premise))
   conclusion = read_pattern(drawn.statement)
-  soundness = truth.soundness_of(premises, conclusion)
+  soundness = soundness_of(premises, conclusion)
   Rule { name, span, premises, conclusion, soundness }
 }
 

@@ -56,7 +56,7 @@ pub spec fn is_allowed(step: Step, open: [List<Assumption>], rules: [Rule]) -> B
 }
 
 pub spec fn allows(rule: Rule, step: Step, open: [List<Assumption>]) -> Bool {
-  rule.name == step.rule and any bindings: Bindings { is_instance(step, open, rule, bindings) }
+  rule.name == step.rule_name and any bindings: Bindings { is_instance(step, open, rule, bindings) }
 }
 
 spec fn counts_as_sound(rule: Rule) -> Bool {
@@ -99,7 +99,7 @@ pub fn ruling(step: Step, open: [List<Assumption>], rules: [Rule]) -> Ruling {
 
     invariant first == rules[..index].find_where(each => allows(each, step, open))
 
-    if rule.name != step.rule { continue }
+    if rule.name != step.rule_name { continue }
 
     // Once a rule allows the step, only a sound one can change the answer.
     if first is not none and not rule.soundness.is_trusted() { continue }
@@ -117,7 +117,7 @@ pub fn ruling(step: Step, open: [List<Assumption>], rules: [Rule]) -> Ruling {
   :faulty(if misfits.is_empty() { :unknown_rule } else { :misfits(misfits) })
 }
 
-pub fn names(step: Step, assumption: Assumption) -> Bool {
+pub fn has_label_of(step: Step, assumption: Assumption) -> Bool {
   assumption.label is some(label) and step.labels.has(label)
 }
 
@@ -145,7 +145,7 @@ fn parts_of(step: Step, open: [List<Assumption>]) -> List<Part> {
   claim every i in 0..step.premises.size { result.has(:premise(i)) }
   claim every premise, assumptions in open {
     every assumption in assumptions {
-      if names(step, assumption) { result.has(:closed(Closing { premise, assumption })) }
+      if has_label_of(step, assumption) { result.has(:closed(Closing { premise, assumption })) }
     }
   }
 
@@ -153,7 +153,7 @@ fn parts_of(step: Step, open: [List<Assumption>]) -> List<Part> {
   parts.push(:conclusion)
   for premise, assumptions in open {
     for assumption in assumptions {
-      if names(step, assumption) { parts.push(:closed(Closing { premise, assumption })) }
+      if has_label_of(step, assumption) { parts.push(:closed(Closing { premise, assumption })) }
     }
   }
 
@@ -166,7 +166,7 @@ spec fn is_part(part: Part, step: Step, open: [List<Assumption>]) -> Bool {
     :conclusion => true
     :closed(closing) => closing.premise < open.size
       and open[closing.premise].has(closing.assumption)
-      and names(step, closing.assumption)
+      and has_label_of(step, closing.assumption)
   }
 }
 

@@ -6,7 +6,7 @@ import ./goals { is_proved }
 import ./headings { Heading }
 import ./proofs { Proof }
 import ./rules { Premise, Rule, derived }
-import ./truth { is_true }
+import ./soundness { is_true }
 
 // The proof relies on the student's rule that has this index, either directly or through a lemma.
 pub spec fn rests_on(tree: Proof, rules: [Rule], index: Size) -> Bool {

@@ -9,8 +9,8 @@ import ./report_spec {
   are_formulas_of, is_contrast, is_denial, is_sequent, is_warning, lists_extra,
 }
 import ./rules { Rule }
+import ./soundness
 import ./steps { Part, Reason }
-import ./truth
 
 // The lemmas that a proof can't use, by name and in order.
 pub type Unproved = Map<Text, List<Heading>>
@@ -20,7 +20,9 @@ pub fn describe(verdict: Verdict, unproved: Unproved, style: Style) -> List<Text
   var lines = List<Text>()
   for index, fault in verdict.faults {
     lines.push("{page.mark(index + 1)} The step at {place(fault.span)} is faulty.")
-    for line in explain(fault, unproved.get(fault.rule) else [], style) { lines.push("  {line}") }
+    for line in explain(fault, unproved.get(fault.rule_name) else [], style) {
+      lines.push("  {line}")
+    }
   }
 
   lines.push(if verdict.open.is_empty() { "No assumptions are open." } else { "Open assumptions:" })
@@ -38,7 +40,7 @@ pub fn warning(rule: Rule) -> Text {
 
   trouble: Text = match rule.soundness {
     :sound | :derived(_) => panic("a sound rule or a lemma is never warned of")
-    :untried => "has over {truth.max_placeholders} placeholders, so it wasn't tried"
+    :untried => "has over {soundness.max_placeholders} placeholders, so it wasn't tried"
     :unsound(row) if row.placeholders.is_empty() => "is unsound: it always fails"
     :unsound(row) => {
       values = row.placeholders.map(name => "{name} = {row.truths.has(name)}")
@@ -86,7 +88,7 @@ fn sequent(given: [Text], conclusion: Formula, style: Style) -> Text {
 // `unproved` has the lemmas of the step's name that its proof can't use.
 fn explain(fault: Fault, unproved: [Heading], style: Style) -> List<Text> {
   reasons: List<Text> = match fault.objection {
-    :unknown_rule => if unproved.is_empty() { ["No rule is named {fault.rule}."] } else { [] }
+    :unknown_rule => if unproved.is_empty() { ["No rule is named {fault.rule_name}."] } else { [] }
     :idle_label(label) => [
       "No open assumption above it has the label {label}, and it can't close any on another branch.",
       "If it's meant to close nothing, leave the label off.",

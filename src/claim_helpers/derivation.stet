@@ -237,7 +237,7 @@ proof fn fit_is_filled(formula: Formula, pattern: Formula, bindings: Bindings) {
 proof fn unlabeled_stays_open(step: Step, usable: [Rule]) {
   claim every premise in step.premises {
     every assumption in open_in(premise, usable) {
-      steps.names(step, assumption) or open_in(:step(step), usable).has(assumption)
+      steps.has_label_of(step, assumption) or open_in(:step(step), usable).has(assumption)
     }
   }
 }

@@ -1,5 +1,5 @@
 // Ties the number of a row to the placeholders that are true on it.
-part of truth
+part of soundness
 
 spec fn is_one(number: Int, digit: Int) -> Bool { digit >= 0 and (number >> digit) % 2 == 1 }
 

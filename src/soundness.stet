@@ -5,20 +5,20 @@
 import ./formula { Formula }
 import ./rules { Premise }
 
-part claim_helpers/truth
+part claim_helpers/soundness
 
 pub const max_placeholders = 16
 
 // An unsound rule comes with the first row that it fails on. A lemma is `derived`, and is never
 // tried. It comes with the indexes of the unsound and untried rules that its proof relies on.
-pub type Soundness = sound | unsound(Row) | untried | derived(sources: List<Size>)
+pub type Soundness = sound | unsound(TruthRow) | untried | derived(sources: List<Size>)
 
 pub fn Soundness.is_trusted(self) -> Bool {
   self is :sound or (self is :derived(sources) and sources.is_empty())
 }
 
 // All of a rule's placeholders, sorted by code point, and those of them that are true.
-pub data Row { placeholders: List<Text>, truths: List<Text> }
+pub data TruthRow { placeholders: List<Text>, truths: List<Text> }
 
 // The usual truth tables, where `truths` lists the letters that are true.
 pub spec fn is_true(formula: Formula, truths: [Text]) -> Bool {
@@ -122,7 +122,7 @@ pub fn soundness_of(premises: [Premise], conclusion: Formula) -> Soundness {
     prove has_bit(failing, first)
     prove is_row(64 * block + first, truths, names)
     prove not holds(premises, conclusion, truths)
-    return :unsound(Row { placeholders: names, truths })
+    return :unsound(TruthRow { placeholders: names, truths })
   }
 
   :sound

@@ -11,7 +11,7 @@ fn tried(lines: [Str]) -> Soundness {
 }
 
 fn fails_on(take placeholders: List<Text>, take truths: List<Text>) -> Soundness {
-  :unsound(Row { placeholders, truths })
+  :unsound(TruthRow { placeholders, truths })
 }
 
 test "the sample rules are found sound" {
