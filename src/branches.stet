@@ -1,8 +1,7 @@
 // Joins branches that are continued elsewhere. A premise such as `P & Q @left` is replaced by the
 // tree that ends with the same formula and tag.
 import ./figure { Figure, Stack }
-import ./formula { Formula }
-import ./notation { meaning }
+import ./notation { meaning, parse_statement }
 import ./page { Item, Statement }
 
 part claim_helpers/branches
@@ -193,7 +192,7 @@ fn take_branch(premise: Statement, tag: Str, edit branches: Map<Text, Branch>) -
   }
 
   conclusion = branch.drawn.statement
-  if formula_of(without_tag(premise)) != formula_of(conclusion) {
+  if parse_statement(without_tag(premise)) != parse_statement(conclusion) {
     fail premise.span.problem(
       "the branch @{tag} ends with {conclusion.text} on line {conclusion.span.line}, which is another formula"
     )
@@ -223,8 +222,4 @@ fn without_tag(statement: Statement) -> Statement {
   claim is_untagged_copy(result, statement) and not is_tagged(result)
 
   Statement { ..statement, text: statement.text.cut('@').0.trim_end() }
-}
-
-fn formula_of(statement: Statement) -> Formula {
-  notation.parse_within(statement, 0, statement.text.size)
 }

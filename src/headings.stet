@@ -71,12 +71,15 @@ fn read_heading(line: Statement) -> Heading {
   start = colon + 1
   (given, concluded) = cut_at_turnstile(line.text[start..])
     else fail line.problem_at(start, "expected |- or ⊢ before the conclusion")
-  Heading {
-    name,
-    span: line.span,
-    premises: if given.is_blank() { [] } else { read_premises(line, start, given) },
-    conclusion: read_formula(line, line.text.size - concluded.size, concluded, "nothing more"),
+  premises: List<Formula> = if given.is_blank() {
+    []
+  } else {
+    notation.parse_list_within(line, start, start + given.size, "a comma before the next premise")
   }
+
+  end = line.text.size
+  conclusion = notation.parse_within(line, end - concluded.size, end, "nothing more")
+  Heading { name, span: line.span, premises, conclusion }
 }
 
 fn read_name(line: Statement, colon: Size) -> Text {
@@ -95,21 +98,4 @@ fn cut_at_turnstile(text: Str) -> (Str, Str)? {
   }
 
   none
-}
-
-fn read_premises(line: Statement, start: Size, listed: Str) -> List<Formula> {
-  var premises = List<Formula>(), at = start
-  for part in listed.split(',') {
-    premises.push(read_formula(line, at, part, "a comma before the next premise"))
-    at += part.size + 1
-  }
-
-  premises
-}
-
-// `text` is the part of the line that begins at byte `start`.
-fn read_formula(line: Statement, start: Size, text: Str, may_follow: Str) -> Formula {
-  notation.parse(text, may_follow) catch bad {
-    fail line.problem_at(start + bad.offset, bad.message)
-  }
 }

@@ -19,13 +19,43 @@ table Sign    | word: Str | symbols: [Str] {
   falsum      | "false"   | ["_|_", "⊥"]
 }
 
+// What a message suggests, unless it's told otherwise, if the text goes on after a whole formula.
+const next_premise = "two spaces before the next premise"
+
+pub fn parse_statement(statement: Statement) -> Formula {
+  claim if succeeds { meaning(statement.text) == result }
+
+  parse_within(statement, 0, statement.text.size)
+}
+
 // Reads the formula between two byte offsets of a statement, and reports a mistake at its column.
-pub fn parse_within(statement: Statement, start: Size, end: Size) -> Formula {
+pub fn parse_within(
+  statement: Statement,
+  start: Size,
+  end: Size,
+  may_follow: Str = next_premise,
+) -> Formula {
   claim if succeeds { meaning(statement.text[start..end]) == result }
 
-  parse(statement.text[start..end]) catch bad {
+  parse(statement.text[start..end], may_follow) catch bad {
     fail statement.problem_at(start + bad.offset, bad.message)
   }
+}
+
+// The same, for one or more formulas with commas between them.
+pub fn parse_list_within(
+  statement: Statement,
+  start: Size,
+  end: Size,
+  may_follow: Str = next_premise,
+) -> List<Formula> {
+  var formulas = List<Formula>(), at = start
+  for part in statement.text[start..end].split(',') {
+    formulas.push(parse_within(statement, at, at + part.size, may_follow))
+    at += part.size + 1
+  }
+
+  formulas
 }
 
 // Claims name this in place of `parse`, which isn't proved to return.
@@ -33,8 +63,7 @@ pub fn meaning(text: Str) -> Formula? {
   parse(text) catch _ { return none }
 }
 
-// `may_follow` is for the message, if the text goes on after a whole formula.
-pub fn parse(text: Str, may_follow: Str = "two spaces before the next premise") -> Formula {
+pub fn parse(text: Str, may_follow: Str = next_premise) -> Formula {
   var input = scan.new(text)
   formula = implication(edit input)
   if input.skip_to_token() is not none { fail expected(input, "a connective, or {may_follow}") }

@@ -138,7 +138,7 @@ fn read_step(statement: Statement, stack: Stack) -> Step {
     rule_name: name.trim(),
     labels,
     premises: stack.premises.map(premise => read_proof(premise)),
-    conclusion: notation.parse_within(statement, 0, statement.text.size),
+    conclusion: notation.parse_statement(statement),
     span,
   }
 }
@@ -165,7 +165,7 @@ fn read_assumption(statement: Statement) -> Assumption {
 
   Statement { text, span } = statement
   if not text.starts_with("[") {
-    return Assumption { formula: notation.parse_within(statement, 0, text.size), label: none, span }
+    return Assumption { formula: notation.parse_statement(statement), label: none, span }
   }
 
   (opening, after) = text.cut(']')

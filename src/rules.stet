@@ -83,18 +83,12 @@ fn read_pattern(statement: Statement) -> Formula {
     fail statement.span.problem("in a rule, an assumption goes over a : and its premise under that")
   }
 
-  notation.parse_within(statement, 0, statement.text.size)
+  notation.parse_statement(statement)
 }
 
 // Reads `[A]` or `[A, B]`.
 fn read_closable(statement: Statement) -> List<Formula> {
   inside = statement.text.strip_prefix("[")?.strip_suffix("]")
     else fail statement.span.problem("expected assumptions in brackets, as in [A] or [A, B]")
-  var patterns = List<Formula>(), start: Size = 1
-  for part in inside.split(',') {
-    patterns.push(notation.parse_within(statement, start, start + part.size))
-    start += part.size + 1
-  }
-
-  patterns
+  notation.parse_list_within(statement, 1, 1 + inside.size)
 }
