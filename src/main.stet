@@ -60,14 +60,15 @@ fn run(options: Options) -> Report {
     fail located(name, problem)
   }
 
-  if options.only?.text() is some(lemma) {
-    reason: Str = if checked.sections.is_empty() { "has no proofs, so it " } else { "" }
-    return excerpt.for_lemma(checked, lemma)
-      else fail Unusable { message: "{name}: {reason}has no lemma named {lemma}" }
+  only = options.only?.text()
+  if checked.sections.is_empty() {
+    sequel: Text = if only is some(lemma) { ", so it has no lemma named {lemma}" } else { "" }
+    fail Unusable { message: "{name}: has no proofs{sequel}" }
   }
 
-  if checked.sections.is_empty() { fail Unusable { message: "{name}: has no proofs" } }
-  checked
+  lemma = only else return checked
+  excerpt.for_lemma(checked, lemma)
+    else fail Unusable { message: "{name}: has no lemma named {lemma}" }
 }
 
 fn main() -> u8 {
