@@ -1,4 +1,4 @@
-import ./helpers { outline }
+import ./helpers { one_step, outline }
 import ./page { Problem }
 import ./proofs
 
@@ -6,7 +6,9 @@ import ./proofs
 // so on.
 fn joined(pieces: [(Str, Str, Str)]) -> List<Text> {
   text = pieces
-    .map(((premises, rule, conclusion)) => "{premises}\n{"-".repeat(20)} {rule}\n{conclusion}\n")
+    .map(
+      ((premises, rule, conclusion)) => one_step(premises, rule, conclusion, bar_width: 20) + "\n"
+    )
     .join("\n")
   proofs.read_proofs(text).map(tree => outline(tree))
 }

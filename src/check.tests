@@ -1,7 +1,6 @@
+import ./helpers { classical }
 import ./proofs
 import ./rules { read_rules }
-
-const classical: Str = embed "../examples/classical.rules"
 
 // Gives the lines of the faulty bars, and each open assumption with its line.
 fn checked(lines: [Str], rules: Str = classical) -> Text {

@@ -2,13 +2,12 @@
 // with what's printed.
 import random
 import ./excerpt
-import ./helpers { outline, value }
+import ./helpers { classical, lines_in, outline, value }
 import ./notation { parse }
 import ./page { Problem }
 import ./report
 import ./rules { read_rules }
 
-const classical: Str = embed "../examples/classical.rules"
 const sample: Str = embed "../examples/distribute.proof"
 
 test "the sample rules are sound" {
@@ -131,7 +130,7 @@ test "with slips in the rules, each false result has a warning, and each warning
     for _ in 0..1500 {
       attempt = any_attempt(edit rng, accepted, edit tags)
       printed = report.check_all(attempt.text, rules, 80).text()
-      warnings = printed.lines().filter(line => line.starts_with("# Warning"))
+      warnings = lines_in(printed, [:warning])
       expect warnings.all(warning => shows_a_failure(warning, rules))
       (assumptions, conclusion) = read_sequent(printed.cut_text("# Proved:").1 else continue)
       if not is_valid(assumptions, conclusion) {
@@ -145,12 +144,6 @@ test "with slips in the rules, each false result has a warning, and each warning
   }
 
   expect false_results > 100 and unwarned > 100
-}
-
-// Gives each heading and last line of a report.
-fn results_in(printed: Str) -> List<Str> {
-  printed.lines()
-    .filter(line => ["Lemma", "# Proved", "# Not proved"].any(start => line.starts_with(start)))
 }
 
 // Builds up a file of lemmas at random. Most of the attempts that aren't proved are left out.
@@ -183,10 +176,11 @@ test "through any lemmas, each false result has a warning, and the report checks
   for round in 0..40 {
     rules = read_rules(if round == 0 { classical } else { with_slips(edit rng) })
     printed = report.check_all(any_thesis(edit rng, rules), rules, 1 + rng.below(40)).text()
-    expect results_in(report.check_all(printed, rules, 80).text()) == results_in(printed)
+    expect lines_in(report.check_all(printed, rules, 80).text(), [:heading, :last_line])
+      == lines_in(printed, [:heading, :last_line])
     for section in printed.split_text("\n\n# Proof ") {
       (assumptions, conclusion) = read_sequent(section.cut_text("# Proved:").1 else continue)
-      warnings = section.lines().filter(line => line.starts_with("# Warning"))
+      warnings = lines_in(section, [:warning])
       expect warnings.all(warning => shows_a_failure(warning, rules))
       if not is_valid(assumptions, conclusion) {
         expect not warnings.is_empty()
@@ -201,10 +195,6 @@ test "through any lemmas, each false result has a warning, and the report checks
   expect false_results > 20 and by_lemma > 20
 }
 
-fn warnings_in(printed: Str) -> List<Str> {
-  printed.lines().filter(line => line.starts_with("# Warning"))
-}
-
 test "with --only, the report checks the same again, warnings and all" {
   var rng = random.new(2), helpers = 0
   for round in 0..40 {
@@ -213,8 +203,9 @@ test "with --only, the report checks the same again, warnings and all" {
     for name in [edges[0][0], edges[1][0]] {
       shown = excerpt.for_lemma(whole, name) else continue
       again = report.check_all(shown.text(), rules, 80)
-      expect results_in(again.text()) == results_in(shown.text())
-      expect warnings_in(again.text()) == warnings_in(shown.text())
+      expect lines_in(again.text(), [:heading, :last_line])
+        == lines_in(shown.text(), [:heading, :last_line])
+      expect lines_in(again.text(), [:warning]) == lines_in(shown.text(), [:warning])
       expect again.has_unproved == shown.has_unproved
       helpers += shown.sections.count(section => section.heading?.name != name)
     }

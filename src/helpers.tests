@@ -2,6 +2,41 @@
 import ./formula { Formula }
 import ./proofs { Proof }
 
+pub const classical: Str = embed "../examples/classical.rules"
+
+// Some of the classical rules. There are none for "not".
+pub const short_rules = """
+  A    B       A & B       A & B         A         _|_
+  ------ &I    ----- &E    ----- &E    ----- |I    --- EFQ
+  A & B          A           B         B | A        A
+
+   [A]                                   [A]  [B]
+    :                                     :    :
+    B           A -> B    A        A | B  C    C
+  ------ ->I    ----------- ->E    ------------- |E
+  A -> B             B                  C
+  """
+
+// Types a page that has one step.
+pub fn one_step(premises: Str, edge: Str, conclusion: Str, bar_width: Size = 40) -> Text {
+  "{premises}\n{"-".repeat(bar_width)} {edge}\n{conclusion}"
+}
+
+pub table LineKind | starts: [Str] {
+  heading          | ["Lemma"]
+  unusable_lemma   | ["#   Lemma"]
+  warning          | ["# Warning"]
+  last_line        | ["# Proved", "# Not proved"]
+}
+
+// Gives a report's lines of these kinds, in order.
+pub fn lines_in(printed: Str, kinds: [LineKind]) -> List<Str> {
+  from printed
+
+  printed.lines()
+    .filter(line => kinds.any(kind => kind.starts.any(start => line.starts_with(start))))
+}
+
 // Writes all of a proof but its layout, as `rule^label(premise, premise) conclusion`.
 pub fn outline(tree: Proof) -> Text {
   match tree {

@@ -1,7 +1,7 @@
 // These tests run the real main on a simulated machine.
 import server/scenarios { CommandResult, run_command, write_file }
+import ./helpers { classical, lines_in, short_rules }
 
-const classical: Str = embed "../examples/classical.rules"
 const right = "P & Q\n----- &E\nQ\n"
 const wrong = "P | Q\n----- &E\nQ\n"
 
@@ -111,10 +111,6 @@ test "a faulty proof can't hide in a comment whose line ends with a lone CR" wit
   })
 }
 
-fn last_lines(output: Str) -> List<Str> {
-  output.lines().filter(line => line.starts_with("# Proved") or line.starts_with("# Not proved"))
-}
-
 // Each text is given without its last line ending.
 fn expect_report(rules: Str, typed: Str, exit_code: u8, printed: Str) {
   with_tool(() => {
@@ -125,7 +121,7 @@ fn expect_report(rules: Str, typed: Str, exit_code: u8, printed: Str) {
     // The report is still a file of the same proofs.
     again = run_command("my.rules", input: printed)
     expect again.exit_code == exit_code and drawings(again.stdout) == drawings(printed)
-    expect last_lines(again.stdout) == last_lines(printed)
+    expect lines_in(again.stdout, [:last_line]) == lines_in(printed, [:last_line])
   })
 }
 
@@ -1038,7 +1034,8 @@ fn run_on_thesis(options: Str, typed: Str) -> CommandResult {
 fn expect_excerpt(options: Str, typed: Str, exit_code: u8, printed: Str) {
   with_tool(() => {
     expect run_on_thesis(options, typed) == CommandResult { exit_code, stdout: "{printed}\n" }
-    expect last_lines(run_on_thesis("", printed).stdout) == last_lines(printed)
+    expect lines_in(run_on_thesis("", printed).stdout, [:last_line])
+      == lines_in(printed, [:last_line])
   })
 }
 
@@ -1589,18 +1586,6 @@ test "a proof that --width 1 draws in 28 columns is drawn in 28, 29 or 30" with 
     expect drawings(run_command("rules --width 31", input: typed).stdout) == "\n{typed}\n"
   })
 }
-
-pub const short_rules = """
-  A    B       A & B       A & B         A         _|_
-  ------ &I    ----- &E    ----- &E    ----- |I    --- EFQ
-  A & B          A           B         B | A        A
-
-   [A]                                   [A]  [B]
-    :                                     :    :
-    B           A -> B    A        A | B  C    C
-  ------ ->I    ----------- ->E    ------------- |E
-  A -> B             B                  C
-  """
 
 test "an idle label and an unknown rule are each marked, and an old mark is dropped"
     with scenarios {

@@ -2,8 +2,8 @@ import random
 import server/scenarios { CommandResult, run_command, write_file }
 import ./branches
 import ./figure { Figure }
-import ./helpers { outline }
-import ./main { short_rules, with_tool }
+import ./helpers { outline, short_rules }
+import ./main { with_tool }
 import ./notation { parse }
 import ./page { Span, width_of }
 import ./proofs { Assumption, Step, read_proofs }

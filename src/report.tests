@@ -1,15 +1,13 @@
 import random
 import unicode
+import ./check
+import ./helpers { classical, one_step }
+import ./page
 import ./rules { read_rules }
 import ./wording { describe, last_line }
-import ./check
-import ./page
-
-const classical: Str = embed "../examples/classical.rules"
 
 fn described(premises: Str, edge: Str, conclusion: Str) -> List<Text> {
-  [tree] = proofs.read_proofs("{premises}\n{"-".repeat(40)} {edge}\n{conclusion}")
-    else panic("it's one step")
+  [tree] = proofs.read_proofs(one_step(premises, edge, conclusion)) else panic("it's one step")
   verdict = check.check(tree, read_rules(classical))
   describe(verdict, Map(), :ascii)
     + [last_line(tree, verdict, goals.outcome(tree, none, verdict), :ascii)]

@@ -1,7 +1,6 @@
+import ./helpers { classical }
 import ./notation { parse }
 import ./page { Problem }
-
-const classical: Str = embed "../examples/classical.rules"
 
 fn rules_in(lines: [Str]) -> List<Rule> { read_rules(lines.join("\n")) }
 

@@ -1,9 +1,7 @@
 import random
 import ./formula { Connective, binary, negation }
-import ./helpers { value }
+import ./helpers { classical, value }
 import ./rules { read_rules }
-
-const classical: Str = embed "../examples/classical.rules"
 
 fn tried(lines: [Str]) -> Soundness {
   [rule] = read_rules(lines.join("\n")) else panic("it's one rule")

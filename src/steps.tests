@@ -1,13 +1,12 @@
+import ./helpers { classical, one_step }
 import ./notation { parse }
 import ./proofs
 import ./rules { read_rules }
 
-const classical: Str = embed "../examples/classical.rules"
-
 // Judges a step whose premises are all assumptions.
 fn rule_on(premises: Str, edge: Str, conclusion: Str, rules: Str) -> Ruling {
-  [:step(step)] = proofs.read_proofs("{premises}\n{"-".repeat(40)} {edge}\n{conclusion}")
-    else panic("it's one step")
+  [:step(step)] =
+    proofs.read_proofs(one_step(premises, edge, conclusion)) else panic("it's one step")
   open = step.premises.map(premise => {
     :assumption(assumption) = premise else panic("it's one step")
     List.filled(1, assumption)

@@ -1,6 +1,7 @@
 // Compares the report with a plain model of lemmas, on proofs whose formulas are all letters.
 import random
 import ./excerpt
+import ./helpers { lines_in }
 import ./report
 import ./rules { read_rules }
 
@@ -121,17 +122,11 @@ test "lemmas are proved, used and warned of as in the model" (seed: u64) {
   file = List.filled_by(12, _ => any_typed(edit rng))
   checked =
     report.check_all(file.map(typed => typed.text()).join("\n"), read_rules(student_rules), 80)
-  starts = ["#   Lemma", "# Warning", "# Proved", "# Not proved"]
-  lines = checked.text().lines().filter(line => starts.any(start => line.starts_with(start)))
+  lines = lines_in(checked.text(), [:unusable_lemma, :warning, :last_line])
   wanted = model(file).lines
   expect lines.size == wanted.size
   for index, line in lines { expect line.starts_with(wanted[index]) }
   expect checked.has_unproved == wanted.has("# Not proved")
-}
-
-fn endings_in(printed: Str) -> List<Str> {
-  starts = ["# Warning", "# Proved", "# Not proved"]
-  printed.lines().filter(line => starts.any(start => line.starts_with(start)))
 }
 
 test "--only gives the model's sections unchanged, and they check the same again" (seed: u64) {
@@ -154,7 +149,8 @@ test "--only gives the model's sections unchanged, and they check the same again
     expect shown.has_unproved == named.any(index => not wanted.proved.has(index))
 
     again = report.check_all(shown.text(), read_rules(student_rules), 80)
-    expect endings_in(again.text()) == endings_in(shown.text())
+    expect lines_in(again.text(), [:warning, :last_line])
+      == lines_in(shown.text(), [:warning, :last_line])
   }
 }
 
