@@ -1,4 +1,6 @@
-import ./helpers { one_step, outline }
+import server/scenarios
+import ./helpers { one_step, outline, short_rules }
+import ./main { expect_refused }
 import ./page { Problem }
 import ./proofs
 
@@ -134,4 +136,10 @@ test "three steps, however they're tagged, are joined exactly when each is used 
 
   // One file has three proofs, 24 have two, and 60 have one.
   expect accepted == 85
+}
+
+test "a branch that's used twice exits with 2" with scenarios {
+  typed = "P & Q\n----- &E\nP @a\n\nP @a   P @a\n----------- &I\n   P & P\n"
+  message = "the branch @a is already a premise on line 5"
+  expect_refused(short_rules, typed, "standard input:5:8", message)
 }

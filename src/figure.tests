@@ -1,3 +1,7 @@
+import server/scenarios
+import ./helpers { short_rules }
+import ./main { expect_refused }
+
 // Writes a figure as `name(premise, premise) conclusion`.
 fn outline(figure: Figure) -> Text {
   stack = figure.above else return figure.statement.text
@@ -159,4 +163,9 @@ test "comments are blank, unless nothing else parts a proof's formula from a bar
       }
     }
   }
+}
+
+test "a premise over two bars exits with 2" with scenarios {
+  typed = "P & Q & R & S\n----- &E  ----- &E\n  P         S\n"
+  expect_refused(short_rules, typed, "standard input:1:1", "this premise is over 2 bars")
 }

@@ -1,3 +1,6 @@
+import server/scenarios { run_command }
+import ./helpers { classical }
+import ./main { expect_report, refusal, right_proof, with_tool }
 import ./page { Problem }
 
 fn shown(text: Str, style: Style = :ascii) -> List<Text> {
@@ -104,4 +107,37 @@ test "a heading needs a proof that ends before the next heading, or the end of t
     column: 1,
     message: "this lemma has no proof that ends below it",
   }
+}
+
+test "a lemma's heading is printed above its drawing" with scenarios {
+  expect_report(
+    rules: classical,
+    typed: "Lemma  right :P and Q|-Q\n{right_proof}",
+    exit_code: 0,
+    printed: """
+      # Proof 1, which ends on line 4
+
+      Lemma right: P & Q |- Q
+
+      P & Q
+      ----- &E
+        Q
+
+      # Open assumptions:
+      #   P & Q at 2:1
+      # Proved: P & Q |- Q
+      """,
+  )
+}
+
+test "a heading that's malformed or has no proof exits with 2" with scenarios {
+  with_tool(() => {
+    tree = "A & B\n----- &E\n  A\n"
+    expect run_command("rules", input: "Lemma a: A & B |- A\nLemma b: A & B |- A\n\n{tree}")
+      == refusal(
+        "standard input:1:1: this lemma has no proof that ends before the next heading, on line 2"
+      )
+    expect run_command("rules", input: "Lemma left: A & B, |- A\n\n{tree}")
+      == refusal("standard input:1:20: in this lemma's heading, expected a formula")
+  })
 }

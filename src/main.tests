@@ -1,50 +1,80 @@
-// These tests run the real main on a simulated machine.
+// The runners here run the real main on a simulated machine, for the tests of every subject. The
+// tests here are of the command line, the files that it names and the exit codes.
 import server/scenarios { CommandResult, run_command, write_file }
 import ./helpers { classical, lines_in, short_rules }
 
-const right = "P & Q\n----- &E\nQ\n"
-const wrong = "P | Q\n----- &E\nQ\n"
+pub const right_proof = "P & Q\n----- &E\nQ\n"
+pub const wrong_proof = "P | Q\n----- &E\nQ\n"
 
 pub fn with_tool(scene: fn()) {
-  scenarios.run(main, autostart: false, files: [("rules", classical), ("right", right)], scene)
+  scenarios.run(
+    main,
+    autostart: false,
+    files: [("rules", classical), ("right", right_proof)],
+    scene,
+  )
 }
 
-fn refusal(message: Str) -> CommandResult {
+pub fn refusal(message: Str) -> CommandResult {
   CommandResult { exit_code: 2, stderr: "prooftree: {message}\n" }
+}
+
+pub fn drawings(output: Str) -> Text {
+  output.lines().filter(line => not line.starts_with("#")).join("\n")
+}
+
+// Each text is given without its last line ending.
+pub fn expect_report(rules: Str, typed: Str, exit_code: u8, printed: Str) {
+  with_tool(() => {
+    write_file("my.rules", "{rules}\n")
+    expect run_command("my.rules", input: "{typed}\n")
+      == CommandResult { exit_code, stdout: "{printed}\n" }
+
+    // The report is still a file of the same proofs.
+    again = run_command("my.rules", input: printed)
+    expect again.exit_code == exit_code and drawings(again.stdout) == drawings(printed)
+    expect lines_in(again.stdout, [:last_line]) == lines_in(printed, [:last_line])
+  })
+}
+
+pub fn expect_refused(rules: Str, typed: Str, place: Str, words: Str) {
+  with_tool(() => {
+    write_file("my.rules", rules)
+    ran = run_command("my.rules", input: typed)
+    expect ran.exit_code == 2 and ran.stdout == ""
+    expect ran.stderr.starts_with("prooftree: {place}: ") and ran.stderr.contains(words)
+  })
 }
 
 test "a right proof exits with 0, from a file or standard input" with scenarios {
   with_tool(() => {
-    expect run_command(each("rules right", "rules", "rules -"), input: right) == CommandResult {
-      stdout: """
-        # Proof 1, which ends on line 3
+    expect run_command(each("rules right", "rules", "rules -"), input: right_proof)
+      == CommandResult {
+        stdout: """
+          # Proof 1, which ends on line 3
 
-        P & Q
-        ----- &E
-          Q
+          P & Q
+          ----- &E
+            Q
 
-        # Open assumptions:
-        #   P & Q at 1:1
-        # Proved: P & Q |- Q
+          # Open assumptions:
+          #   P & Q at 1:1
+          # Proved: P & Q |- Q
 
-        """,
-    }
+          """,
+      }
   })
 }
 
 test "a faulty step in any proof exits with 1, and the others are still checked" with scenarios {
   with_tool(() => {
-    ran = run_command("rules", input: each("{wrong}\n{right}", "{right}\n{wrong}"))
+    ran = run_command(
+      "rules",
+      input: each("{wrong_proof}\n{right_proof}", "{right_proof}\n{wrong_proof}"),
+    )
     expect ran.exit_code == 1 and ran.stderr == ""
     expect ran.stdout.count("# Not proved: 1 faulty step.\n") == 1
     expect ran.stdout.count("# Proved: P & Q |- Q\n") == 1
-  })
-}
-
-test "the output has the signs of print if the proofs do" with scenarios {
-  with_tool(() => {
-    expect run_command("rules", input: right.replace("P &", "P ∧")).stdout.ends_with("P ∧ Q ⊢ Q\n")
-    expect run_command("rules", input: "{right}# ∧").stdout.ends_with("P & Q |- Q\n")
   })
 }
 
@@ -61,67 +91,12 @@ test "a file that can't be used exits with 2, and is named" with scenarios {
   })
 }
 
-test "the output can be checked again, and each proof has tags of its own" with scenarios {
-  with_tool(() => {
-    wide = """
-      P & Q & R     P | Q | R
-      --------- &E  --------- &E
-          R             P
-          --------------- &I
-               R & P
-      """
-    first = run_command("rules --width 20", input: "{wide}\n\n{wide}")
-    expect first.exit_code == 1 and first.stdout.contains("@2") and first.stdout.contains("&E (!1)")
-    second = run_command("rules -w 20", input: first.stdout)
-    expect second.exit_code == 1 and drawings(second.stdout) == drawings(first.stdout)
-    expect run_command("rules right --width 0").exit_code == 2
-  })
-}
-
-fn drawings(output: Str) -> Text {
-  output.lines().filter(line => not line.starts_with("#")).join("\n")
-}
-
-test "the drawing keeps to --width, which is 80 unless it's given" with scenarios {
-  with_tool(() => {
-    (option, width) = each(("", 80), (" --width 30", 30), (" -w 100", 100), (" -w 99 -w 30", 30))
-    excess = each(0, 1)
-
-    // In one piece, this takes `width + excess` columns.
-    long = "P & {"Q".repeat(width + excess - 18)}"
-    typed = [
-      "P & Q      {long}",
-      "----- &E   ----- &E",
-      "  P          P",
-      "  ------------ &I",
-      "     P & P",
-    ]
-    drawn = drawings(run_command("rules{option}", input: typed.join("\n")).stdout)
-    expect drawn.lines().all(line => line.size <= width)
-    expect drawn.contains("@1") == (excess > 0)
-  })
-}
-
 test "a faulty proof can't hide in a comment whose line ends with a lone CR" with scenarios {
   with_tool(() => {
-    second = "# Exercise 2\n{wrong}".replace("\n", "\r")
-    expect run_command("rules", input: "{right}\n{second}") == refusal(
+    second = "# Exercise 2\n{wrong_proof}".replace("\n", "\r")
+    expect run_command("rules", input: "{right_proof}\n{second}") == refusal(
       "standard input:5:13: only some editors end the line here, so use a plain line ending"
     )
-  })
-}
-
-// Each text is given without its last line ending.
-fn expect_report(rules: Str, typed: Str, exit_code: u8, printed: Str) {
-  with_tool(() => {
-    write_file("my.rules", "{rules}\n")
-    expect run_command("my.rules", input: "{typed}\n")
-      == CommandResult { exit_code, stdout: "{printed}\n" }
-
-    // The report is still a file of the same proofs.
-    again = run_command("my.rules", input: printed)
-    expect again.exit_code == exit_code and drawings(again.stdout) == drawings(printed)
-    expect lines_in(again.stdout, [:last_line]) == lines_in(printed, [:last_line])
   })
 }
 
@@ -401,48 +376,6 @@ test "a rule with 16 placeholders is tried, and one with 17 isn't" with scenario
       # Proved: P & P & P & P & P & P & P & P & P & P & P & P & P & P & P & P & P |- P
       """,
   )
-}
-
-test "a lemma's heading is printed above its drawing" with scenarios {
-  expect_report(
-    rules: classical,
-    typed: "Lemma  right :P and Q|-Q\n{right}",
-    exit_code: 0,
-    printed: """
-      # Proof 1, which ends on line 4
-
-      Lemma right: P & Q |- Q
-
-      P & Q
-      ----- &E
-        Q
-
-      # Open assumptions:
-      #   P & Q at 2:1
-      # Proved: P & Q |- Q
-      """,
-  )
-}
-
-test "a ⊢ turns on the signs of print only in a heading" with scenarios {
-  with_tool(() => {
-    expect run_command("rules", input: "Lemma x: P & Q ⊢ Q\n{right}").stdout
-      .ends_with("P ∧ Q ⊢ Q\n")
-    plain = each("Lemma x: P & Q |- Q  # ⊢\n{right}", "P & Q\n--- ⊢\nQ")
-    expect run_command("rules", input: plain).stdout.contains("\nP & Q\n-----")
-  })
-}
-
-test "a heading that's malformed or has no proof exits with 2" with scenarios {
-  with_tool(() => {
-    tree = "A & B\n----- &E\n  A\n"
-    expect run_command("rules", input: "Lemma a: A & B |- A\nLemma b: A & B |- A\n\n{tree}")
-      == refusal(
-        "standard input:1:1: this lemma has no proof that ends before the next heading, on line 2"
-      )
-    expect run_command("rules", input: "Lemma left: A & B, |- A\n\n{tree}")
-      == refusal("standard input:1:20: in this lemma's heading, expected a formula")
-  })
 }
 
 test "a lemma is proved only with its own conclusion, and from its own premises" with scenarios {
@@ -1285,7 +1218,7 @@ test "--only refuses a file with a problem anywhere" with scenarios {
 
 test "--only takes a name that starts with a dash" with scenarios {
   with_tool(() => {
-    typed = "Lemma ->E: P & Q |- Q\n{right}"
+    typed = "Lemma ->E: P & Q |- Q\n{right_proof}"
     ran = run_command(each("--only '->E' rules", "rules '--only=->E'"), input: typed)
     expect ran.exit_code == 0 and ran == run_command("rules", input: typed)
   })
@@ -1355,15 +1288,6 @@ test "each lemma that a command line names is reported on, or the line is refuse
       expect ran.exit_code == if names.has(:fst) { 0 } else { 1 }
       expect names.all(asked => ran.stdout.contains("\nLemma {asked.name}:"))
     }
-  })
-}
-
-fn expect_refused(rules: Str, typed: Str, place: Str, words: Str) {
-  with_tool(() => {
-    write_file("my.rules", rules)
-    ran = run_command("my.rules", input: typed)
-    expect ran.exit_code == 2 and ran.stdout == ""
-    expect ran.stderr.starts_with("prooftree: {place}: ") and ran.stderr.contains(words)
   })
 }
 
@@ -1552,41 +1476,6 @@ test "--only shows why an earlier lemma that a faulty step names has failed" wit
   )
 }
 
-test "a proof that --width 1 draws in 28 columns is drawn in 28, 29 or 30" with scenarios {
-  typed = """
-    R & (Q & Q)
-    ----------- &E
-         R                  _|_
-       ------ |I            --- EFQ
-       ~P | R      [~P]^5   ~P
-       ----------------------- |E^5
-                 ~P
-    """
-  printed = """
-    # Proof 1, which ends on line 7
-
-    R & (Q & Q)
-    ----------- &E
-         R @1
-
-     R @1                _|_
-    ------ |I            --- EFQ
-    ~P | R      [~P]^5   ~P
-    ----------------------- |E^5
-              ~P
-
-    # Open assumptions:
-    #   R & (Q & Q) at 1:1
-    #   _|_ at 3:25
-    # Proved: R & (Q & Q), _|_ |- ~P
-    """
-  with_tool(() => {
-    expect run_command("rules --width {each(1, 28, 29, 30)}", input: typed)
-      == CommandResult { stdout: "{printed}\n" }
-    expect drawings(run_command("rules --width 31", input: typed).stdout) == "\n{typed}\n"
-  })
-}
-
 test "an idle label and an unknown rule are each marked, and an old mark is dropped"
     with scenarios {
   expect_report(
@@ -1659,17 +1548,6 @@ test "a proof in mixed spellings, with a byte order mark and CR LF, is redrawn a
     write_file("my.proof", "\u{feff}{typed}\n".replace("\n", "\r\n"))
     expect run_command("-w 99 -w 24 my.rules my.proof") == CommandResult { stdout: "{printed}\n" }
   })
-}
-
-test "a premise over two bars exits with 2" with scenarios {
-  typed = "P & Q & R & S\n----- &E  ----- &E\n  P         S\n"
-  expect_refused(short_rules, typed, "standard input:1:1", "this premise is over 2 bars")
-}
-
-test "a branch that's used twice exits with 2" with scenarios {
-  typed = "P & Q\n----- &E\nP @a\n\nP @a   P @a\n----------- &I\n   P & P\n"
-  message = "the branch @a is already a premise on line 5"
-  expect_refused(short_rules, typed, "standard input:5:8", message)
 }
 
 test "an invisible character after a name exits with 2" with scenarios {

@@ -1,4 +1,6 @@
+import server/scenarios { run_command }
 import ./formula { Connective, Style }
+import ./main { right_proof, with_tool }
 
 fn reprinted(text: Str) -> Text { parse(text).show(:ascii) }
 
@@ -57,4 +59,21 @@ test "a printed formula reads back the same" (builds: List<Build>, style: Style)
   }
 
   for formula in stack { expect parse(formula.show(style)) == formula }
+}
+
+test "the output has the signs of print if the proofs do" with scenarios {
+  with_tool(() => {
+    expect run_command("rules", input: right_proof.replace("P &", "P ∧")).stdout
+      .ends_with("P ∧ Q ⊢ Q\n")
+    expect run_command("rules", input: "{right_proof}# ∧").stdout.ends_with("P & Q |- Q\n")
+  })
+}
+
+test "a ⊢ turns on the signs of print only in a heading" with scenarios {
+  with_tool(() => {
+    expect run_command("rules", input: "Lemma x: P & Q ⊢ Q\n{right_proof}").stdout
+      .ends_with("P ∧ Q ⊢ Q\n")
+    plain = each("Lemma x: P & Q |- Q  # ⊢\n{right_proof}", "P & Q\n--- ⊢\nQ")
+    expect run_command("rules", input: plain).stdout.contains("\nP & Q\n-----")
+  })
 }

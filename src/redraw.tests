@@ -3,7 +3,7 @@ import server/scenarios { CommandResult, run_command, write_file }
 import ./branches
 import ./figure { Figure }
 import ./helpers { outline, short_rules }
-import ./main { with_tool }
+import ./main { drawings, with_tool }
 import ./notation { parse }
 import ./page { Span, width_of }
 import ./proofs { Assumption, Step, read_proofs }
@@ -436,5 +436,77 @@ test "a report has a tag in letters where @10 wouldn't fit, and gives @10 to the
     write_file("my.rules", "{short_rules}\n\n{unsound}\n")
     expect run_command("--width 28 my.rules", input: "{typed.join("\n\n")}\n")
       == CommandResult { stdout: "{sections.join("\n\n")}\n" }
+  })
+}
+
+test "the output can be checked again, and each proof has tags of its own" with scenarios {
+  with_tool(() => {
+    wide = """
+      P & Q & R     P | Q | R
+      --------- &E  --------- &E
+          R             P
+          --------------- &I
+               R & P
+      """
+    first = run_command("rules --width 20", input: "{wide}\n\n{wide}")
+    expect first.exit_code == 1 and first.stdout.contains("@2") and first.stdout.contains("&E (!1)")
+    second = run_command("rules -w 20", input: first.stdout)
+    expect second.exit_code == 1 and drawings(second.stdout) == drawings(first.stdout)
+    expect run_command("rules right --width 0").exit_code == 2
+  })
+}
+
+test "the drawing keeps to --width, which is 80 unless it's given" with scenarios {
+  with_tool(() => {
+    (option, width) = each(("", 80), (" --width 30", 30), (" -w 100", 100), (" -w 99 -w 30", 30))
+    excess = each(0, 1)
+
+    // In one piece, this takes `width + excess` columns.
+    long = "P & {"Q".repeat(width + excess - 18)}"
+    typed = [
+      "P & Q      {long}",
+      "----- &E   ----- &E",
+      "  P          P",
+      "  ------------ &I",
+      "     P & P",
+    ]
+    drawn = drawings(run_command("rules{option}", input: typed.join("\n")).stdout)
+    expect drawn.lines().all(line => line.size <= width)
+    expect drawn.contains("@1") == (excess > 0)
+  })
+}
+
+test "a proof that --width 1 draws in 28 columns is drawn in 28, 29 or 30" with scenarios {
+  typed = """
+    R & (Q & Q)
+    ----------- &E
+         R                  _|_
+       ------ |I            --- EFQ
+       ~P | R      [~P]^5   ~P
+       ----------------------- |E^5
+                 ~P
+    """
+  printed = """
+    # Proof 1, which ends on line 7
+
+    R & (Q & Q)
+    ----------- &E
+         R @1
+
+     R @1                _|_
+    ------ |I            --- EFQ
+    ~P | R      [~P]^5   ~P
+    ----------------------- |E^5
+              ~P
+
+    # Open assumptions:
+    #   R & (Q & Q) at 1:1
+    #   _|_ at 3:25
+    # Proved: R & (Q & Q), _|_ |- ~P
+    """
+  with_tool(() => {
+    expect run_command("rules --width {each(1, 28, 29, 30)}", input: typed)
+      == CommandResult { stdout: "{printed}\n" }
+    expect drawings(run_command("rules --width 31", input: typed).stdout) == "\n{typed}\n"
   })
 }
