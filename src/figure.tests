@@ -3,7 +3,7 @@ import ./helpers { short_rules }
 import ./main { expect_refused }
 
 // Writes a figure as `name(premise, premise) conclusion`.
-fn outline(figure: Figure) -> Text {
+pub fn outline(figure: Figure) -> Text {
   stack = figure.above else return figure.statement.text
   name: Str = match stack.bar.stroke {
     :solid(edge) => edge
@@ -115,54 +115,6 @@ test "on every small page that's accepted, each statement and bar is in the tree
   }
 
   expect accepted > 200
-}
-
-// Returns the outlines of a page's trees, or the problem with it.
-fn reading(lines: [Str], kind: FileKind) -> (List<Text>, Problem?) {
-  figures = read_figures(lines.join("\n"), kind) catch problem { return ([], problem) }
-  (figures.map(figure => outline(figure)), none)
-}
-
-test "a comment line never changes a proof's tree without a word, wherever it's put" {
-  lines = ["", " A", " A     B", "       B", "---x", "---x  ---y", "---------x"]
-  var accepted = 0
-  for number in 0..lines.size.pow(5) {
-    typed = List.filled_by(5, at => lines[number / lines.size.pow(at) % lines.size])
-    (trees, none) = reading(typed, :proofs) else continue
-    accepted += 1
-    for at in 0..=typed.size {
-      var commented = copy typed
-      commented.insert(at, "# why")
-      (found, problem) = reading(commented, :proofs)
-      expect found == trees or problem is not none
-    }
-  }
-
-  expect accepted > 100
-}
-
-test "comments are blank, unless nothing else parts a proof's formula from a bar in its columns" {
-  kind = each(FileKind.all)
-  fillers = ["# why", "   # why", "", "   ", "Lemma x: A |- A # why"]
-  for number in 0..fillers.size.pow(3) {
-    between = List.filled_by(3, at => fillers[number / fillers.size.pow(at) % fillers.size])
-    for count in 1..=3 {
-      for indent in 0..=7 {
-        // The formula has columns 4 and 5, and the bar's name doesn't count.
-        (bar, conclusion) = ("{" ".repeat(indent)}---name", "{" ".repeat(indent)}C")
-        above: List<Str> = ["   ---x", "   AB"]
-        below: List<Str> = [bar, conclusion]
-        gap = copy between[..count]
-        (found, problem) = reading(above + gap + below, kind)
-        if kind is :proofs and gap.all(line => line.trim().starts_with("#")) and 1 <= indent <= 4 {
-          expect problem?.line == 3 and problem?.column == gap[0].size - "why".size - 1
-          expect problem?.message.contains("blank line") == true
-        } else if kind is :proofs or not gap.has(fillers[4]) {
-          expect found == ["x() AB", "name() C"]
-        }
-      }
-    }
-  }
 }
 
 test "a premise over two bars exits with 2" with scenarios {

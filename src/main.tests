@@ -1291,78 +1291,6 @@ test "each lemma that a command line names is reported on, or the line is refuse
   })
 }
 
-test "a # that touches a name or a formula is refused, in either file" with scenarios {
-  numbered = "A & B\n----- R#1\n  A\n\nA & B\n----- R#2\n  B\n"
-  (rules, typed, place) = each(
-    (numbered, "P & Q\n----- R#1\n  Q\n", "my.rules:2:8"),
-    (classical, "P & Q#2\n----- &E\n  Q\n", "standard input:1:6"),
-  )
-  expect_refused(rules, typed, place, "space before")
-}
-
-test "a comment between a formula and a bar below it is refused" with scenarios {
-  comments = each("# now weaken\n", "# now weaken\n# on the right\n")
-  typed = "P & Q\n----- &E\n  P\n{comments}----- |I\nP | R\n"
-  expect_refused(classical, typed, "standard input:4:1", "blank line")
-}
-
-test "a comment that neither touches nor cuts a proof counts as blank" with scenarios {
-  expect_report(
-    rules: """
-      A & B
-      ----- &E # rule#1
-        A
-      # an axiom
-      ------ LEM
-      A | ~A
-      """,
-    typed: """
-      ## first
-      P & Q # see#2
-      ----- &E
-        P
-      # second
-      Q & R
-      ----- &E
-        Q
-
-      # third
-      ------ LEM
-      P | ~P
-      """,
-    exit_code: 0,
-    printed: """
-      # Proof 1, which ends on line 4
-
-      P & Q
-      ----- &E
-        P
-
-      # Open assumptions:
-      #   P & Q at 2:1
-      # Proved: P & Q |- P
-
-      # Proof 2, which ends on line 8
-
-      Q & R
-      ----- &E
-        Q
-
-      # Open assumptions:
-      #   Q & R at 6:1
-      # Proved: Q & R |- Q
-
-      # Proof 3, which ends on line 12
-
-      ------ LEM
-      P | ~P
-
-      # No assumptions are open.
-      # Proved: |- P | ~P
-      """,
-  )
-}
-
 test "--only shows the lemma that a faulty step names, so the report can be mended" with scenarios {
   printed = """
     # Proof 1, which ends on line 4

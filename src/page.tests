@@ -1,5 +1,5 @@
 // Describes the one line of a text, with each thing's columns.
-fn found(text: Str) -> List<Text> {
+pub fn found(text: Str) -> List<Text> {
   [row] = read_rows(text, :rules) else panic("the tests have one line each")
   row.statements.map(statement => "{statement.span.start}..{statement.span.end} {statement.text}")
     + row.bars.map(bar => match bar.stroke {
@@ -25,11 +25,6 @@ test "a bar's name is at either edge, and is no part of its width" {
 
 test "a fault's mark is no part of a name" {
   expect found("--- ->I^1 (!12)  --- (!I)") == ["1..4 bar ->I^1", "18..21 bar (!I)"]
-}
-
-test "comments and line endings are ignored" {
-  expect found("\u{feff}P\t# a\tcomment --- \r\n") == ["1..2 P"]
-  expect found("  # only a comment").is_empty()
 }
 
 test "a CR or FF is ignored at a line's end or before its #, but a vertical tab is refused" {

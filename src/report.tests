@@ -342,57 +342,3 @@ test "a section has the lemmas that its steps follow, and no others of their nam
   expect sections.map(section => section.lemmas_used.map(span => span.line))
     == [[], [], [5], [1], []]
 }
-
-// Between them, these have every kind of thing that can be typed.
-const commented_rules = """
-  # rules
-   [A]
-    :
-    B           A & B
-  ------ ->I    ----- and elim  # or the other
-  A -> B          A
-  """
-
-const commented_proofs = """
-  Lemma fst2: A1 & B |- A1  # the first
-  A1 & B
-  ------ and elim
-    A1
-
-            [雨 ∧ é]^12
-        fst2 ──────────
-                雨 @ab
-
-  雨 @ab
-  ------------>I^12
-  雨 & é -> 雨
-  """
-
-test "a # is refused at its place wherever it touches something, and only there" {
-  expect not check_all(commented_proofs, read_rules(commented_rules), 80).has_unproved
-  is_in_rules = each(false, true)
-  lines = (if is_in_rules { commented_rules } else { commented_proofs }).lines()
-  for index, line in lines {
-    for at in unicode.char_indices("{line} ").map(found => found.0) {
-      var changed = lines.map(each => copy each)
-      changed[index].insert(at, "#")
-      problem = if is_in_rules {
-        problem_in(changed.join("\n"), commented_proofs)
-      } else {
-        problem_in(commented_rules, changed.join("\n"))
-      }
-
-      before = line[..at]
-      touches = not (before.is_empty() or before.ends_with(" ") or before.has('#'))
-      expect (problem?.message.contains("space before") == true) == touches
-      if touches {
-        expect problem?.line == index + 1 and problem?.column == page.width_of(before) + 1
-      }
-    }
-  }
-}
-
-fn problem_in(rules: Str, typed: Str) -> page.Problem? {
-  _ = check_all(typed, read_rules(rules), 80) catch page.Problem(problem) { return problem }
-  none
-}
