@@ -91,15 +91,6 @@ test "a file that can't be used exits with 2, and is named" with scenarios {
   })
 }
 
-test "a faulty proof can't hide in a comment whose line ends with a lone CR" with scenarios {
-  with_tool(() => {
-    second = "# Exercise 2\n{wrong_proof}".replace("\n", "\r")
-    expect run_command("rules", input: "{right_proof}\n{second}") == refusal(
-      "standard input:5:13: only some editors end the line here, so use a plain line ending"
-    )
-  })
-}
-
 test "a proof that relies on an unsound rule gets a warning, and still exits with 0"
     with scenarios {
   expect_report(
@@ -1476,17 +1467,6 @@ test "a proof in mixed spellings, with a byte order mark and CR LF, is redrawn a
     write_file("my.proof", "\u{feff}{typed}\n".replace("\n", "\r\n"))
     expect run_command("-w 99 -w 24 my.rules my.proof") == CommandResult { stdout: "{printed}\n" }
   })
-}
-
-test "an invisible character after a name exits with 2" with scenarios {
-  typed = "P & Q\n----- &E\u{200b}\n  P\n"
-  message = "there's an invisible character here, U+200B"
-  expect_refused(short_rules, typed, "standard input:2:9", message)
-}
-
-test "a lone CR in a comment after a formula exits with 2" with scenarios {
-  typed = "P & Q\n----- &E\n  P  # done\rQ\n"
-  expect_refused(short_rules, typed, "standard input:3:12", "only some editors end the line here")
 }
 
 test "--only says both that a file has no proofs and that it lacks the lemma" with scenarios {

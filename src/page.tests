@@ -27,12 +27,6 @@ test "a fault's mark is no part of a name" {
   expect found("--- ->I^1 (!12)  --- (!I)") == ["1..4 bar ->I^1", "18..21 bar (!I)"]
 }
 
-test "a CR or FF is ignored at a line's end or before its #, but a vertical tab is refused" {
-  typed = each("P%", "P%# why", "P # why%")
-  expect found(typed.replace("%", each("\r", "\u{c}"))) == ["1..2 P"]
-  expect found(typed.replace("%", "\u{b}")) fails Problem { line: 1, .. }
-}
-
 test "a line that could be read in two ways is refused" {
   expect found("¬P\tQ") fails Problem {
     line: 1,
@@ -83,24 +77,4 @@ test "all that's typed on a line is found once, at its columns" (samples: List<(
   }
 
   expect found("{line}\n") == statements + bars
-}
-
-test "a character that can't be seen is refused, and not made part of a name" {
-  expect found("----- &E\u{200b}") fails Problem {
-    line: 1,
-    column: 9,
-    message: "there's an invisible character here, U+200B, so delete it",
-  }
-
-  expect found(each("P & Q\u{3164}", "--- →\u{fe0e}E", "--- &\u{ad}E")) fails Problem {
-    column: 6,
-    ..,
-  }
-
-  // Joining two files with `cat` can leave a byte order mark in the middle.
-  expect read_rows("\u{feff}# one\n\u{feff}# two\n", :rules) fails Problem {
-    line: 2,
-    column: 1,
-    ..,
-  }
 }

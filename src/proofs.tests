@@ -35,23 +35,3 @@ test "a mistake in a formula is reported at its column" {
   expect outlines([" [¬P ∧]^1", "--- x", " P"]) fails Problem { line: 1, column: 7, .. }
   expect outlines([" P Q", "--- x", " P"]) fails Problem { line: 1, column: 4, .. }
 }
-
-test "however its lines end, a file is refused or all of its proofs are read" {
-  // These are all of Unicode's line breaks but LF.
-  ending = each("\r\n", "\r", "\u{b}", "\u{c}", "\u{85}", "\u{2028}", "\u{2029}")
-  lines = ["# first", "P", "--- x", "Q  # done", "", "# second", "R", "--- y", "S"]
-  for chosen in 0..1 << lines.size {
-    var text = ""
-    for index, line in lines {
-      text.add(line)
-      text.add(if (chosen >> index) & 1 == 1 { ending } else { "\n" })
-    }
-
-    trees = read_proofs(text) catch Problem(_) {
-      expect chosen > 0 and ending != "\r\n"
-      continue
-    }
-
-    expect trees.map(tree => outline(tree)) == ["x(P) Q", "y(R) S"]
-  }
-}

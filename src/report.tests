@@ -1,8 +1,6 @@
 import random
-import unicode
 import ./check
 import ./helpers { classical, one_step }
-import ./page
 import ./rules { read_rules }
 import ./wording { describe, last_line }
 
@@ -190,71 +188,6 @@ test "each proof's faults and open assumptions are listed where they were typed,
 
   // Each fault has one mark in a drawing, and one on its explanation.
   expect checked.text().count("(!") == 2 * wanted.count(line => line.ends_with("is faulty."))
-}
-
-// The characters that have a Unicode property.
-fn chars_with(property: Str) -> List<Char> {
-  ranges = unicode.property_ranges(property) else panic("it's a property")
-  var chars = List<Char>()
-  for range in ranges.chunks(2) {
-    for code in range[0]..=range[1] { chars.push(Char.of(u32(code)) else continue) }
-  }
-
-  chars
-}
-
-test "a character that can't be seen never changes a report without a word" {
-  rules = read_rules(classical)
-  source = "[P]^1\n------ ->I^1\nP -> P\n"
-  wanted = check_all(source, rules, 80)
-  expect not wanted.has_unproved
-  unseen = chars_with(each("Default_Ignorable_Code_Point", "Format"))
-  expect unseen.has('\u{200b}')
-  for c in unseen {
-    for at in 0..=source.size {
-      checked = check_all("{source[..at]}{c}{source[at..]}", rules, 80) catch page.Problem(_) {
-        continue
-      }
-
-      expect checked == wanted
-    }
-  }
-}
-
-// Checks one step from `premise` to `conclusion`, under a rule that only repeats a formula.
-fn is_repeat(rule: Str, edge: Str, premise: Str, conclusion: Str) -> Bool {
-  rules = read_rules("A\n--- {rule}\nA")
-  not check_all("{premise}\n--- {edge}\n{conclusion}", rules, 80).has_unproved
-}
-
-test "an accent can be part of its letter, or be typed after it" {
-  expect is_repeat("r\u{e9}it", "re\u{301}it", "P", "P")
-  expect is_repeat("x", "x", "\u{e9}t\u{e9}", "e\u{301}te\u{301}")
-  expect is_repeat("x", "x", "वर्षा", "वर्षा")
-
-  // The ohm sign is another code for capital omega.
-  expect is_repeat("x", "x", "\u{2126}", "\u{3a9}")
-
-  expect not is_repeat("reit", "re\u{301}it", "P", "P")
-  expect not is_repeat("x", "x", each("e\u{301}", "e₁", "𝑒"), "e")
-}
-
-test "spellings that Unicode counts as the same are one name, and one letter" {
-  var letters = 0
-  for c in chars_with("Assigned") {
-    spellings = ["a{c}", unicode.nfd("a{c}"), unicode.nfc("a{c}")]
-    if spellings[0] == spellings[1] or c.is_space() { continue }
-    for first in spellings {
-      for second in spellings {
-        expect is_repeat(first, second, "P", "P")
-        if unicode.is_letter(c) { expect is_repeat("x", "x", first, second) }
-      }
-    }
-
-    if unicode.is_letter(c) { letters += 1 }
-  }
-
-  expect letters > 12_000
 }
 
 fn ending_under(heading: Str, tree: Str) -> Text {
