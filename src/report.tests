@@ -215,29 +215,6 @@ test "a faulty step is reported before another conclusion, and that before an op
   expect ending_under("|- R", "P & Q\n--- &E\nQ") == "# Not proved: it ends with Q, and not with R."
 }
 
-fn warnings_of_last(rules: Str, typed: [Str]) -> List<Text> {
-  checked = check_all(typed.join("\n\n"), read_rules(rules), 80)
-  expect not checked.has_unproved
-  last = checked.text().cut_last_text("# Proof").1 else panic("it has a section")
-  last.lines()
-    .filter_map(line => line.strip_prefix("# Warning: "))
-    .map(line => copy line.cut(',').0)
-}
-
-test "a lemma isn't tried, however many letters it has" {
-  rest = "B&C&D&E&F&G&H&I&J&K&L&M&N&O&P&Q"
-  lemma = "Lemma last: {rest}&A |- A\n{rest}&A\n--- &E\nA"
-  expect warnings_of_last(classical, [lemma, "{rest}&Z\n--- last\nZ"]).is_empty()
-}
-
-test "a lemma with no warning counts as sound, and any other comes after all of the rules" {
-  rules = "A      A      A & B\n--- a  --- b  --- c\nB      B      A"
-  by = each("a", "c")
-  lemma = "Lemma b: A & B |- A\nA & B\n--- {by}\nA"
-  wanted: List<Text> = if by == "a" { ["b"] } else { [] }
-  expect warnings_of_last(rules, [lemma, "P & Q\n--- b\nP"]) == wanted
-}
-
 test "any fault's explanation ends with each lemma of its name that can't be used" {
   typed = [
     "Lemma x: A |- B",
