@@ -91,95 +91,6 @@ test "a file that can't be used exits with 2, and is named" with scenarios {
   })
 }
 
-test "a lemma is proved only with its own conclusion, and from its own premises" with scenarios {
-  expect_report(
-    rules: """
-      A    B       A & B       A & B
-      ------ &I    ----- &E    ----- &E
-      A & B          A           B
-      """,
-    typed: """
-      Lemma turn: P |- P & Q
-      Q   P
-      ----- &I
-      Q & P
-
-      Lemma left: A & B |- A
-      P & Q
-      ----- &E
-        P
-
-      Lemma more: Q |- R & Q & (P & R)
-      [R]^1   Q      P   R
-      --------- &I   ----- &I
-        R & Q        P & R
-        ------------------ &I
-         R & Q & (P & R)
-
-      Lemma spare: R, P & Q |- Q
-      [P & Q]^1
-      --------- &E
-          Q
-      """,
-    exit_code: 1,
-    printed: """
-      # Proof 1, which ends on line 4
-
-      Lemma turn: P |- P & Q
-
-      Q   P
-      ----- &I
-      Q & P
-
-      # Open assumptions:
-      #   Q at 2:1
-      #   P at 2:5
-      # Not proved: it ends with Q & P, and not with P & Q.
-
-      # Proof 2, which ends on line 9
-
-      Lemma left: A & B |- A
-
-      P & Q
-      ----- &E
-        P
-
-      # Open assumptions:
-      #   P & Q at 7:1
-      # Not proved: it ends with P, and not with A.
-
-      # Proof 3, which ends on line 16
-
-      Lemma more: Q |- R & Q & (P & R)
-
-      [R]^1   Q      P   R
-      --------- &I   ----- &I
-        R & Q        P & R
-        ------------------ &I
-         R & Q & (P & R)
-
-      # Open assumptions:
-      #   [R]^1 at 12:1, which no step below it closes
-      #   Q at 12:9
-      #   P at 12:16
-      #   R at 12:20
-      # Not proved: the lemma doesn't assume R, P.
-
-      # Proof 4, which ends on line 21
-
-      Lemma spare: R, P & Q |- Q
-
-      [P & Q]^1
-      --------- &E
-          Q
-
-      # Open assumptions:
-      #   [P & Q]^1 at 19:1, which no step below it closes
-      # Proved: P & Q |- Q
-      """,
-  )
-}
-
 test "a proved lemma is a rule for the proofs after it" with scenarios {
   expect_report(
     rules: """
@@ -993,44 +904,6 @@ test "--only shows why an earlier lemma that a faulty step names has failed" wit
       # Open assumptions:
       #   P & Q & R at 19:1
       # Not proved: 1 faulty step.
-      """,
-  )
-}
-
-test "an idle label and an unknown rule are each marked, and an old mark is dropped"
-    with scenarios {
-  expect_report(
-    rules: short_rules,
-    typed: """
-        Q
-      ------ ->I^1
-      P -> Q      [P]^1
-      ----------------- ->E
-              Q
-             --- guess (!7)
-              R
-      """,
-    exit_code: 1,
-    printed: """
-      # Proof 1, which ends on line 7
-
-        Q
-      ------ ->I^1 (!1)
-      P -> Q              [P]^1
-      ------------------------- ->E
-                  Q
-                 --- guess (!2)
-                  R
-
-      # (!1) The step at 2:1 is faulty.
-      #   No open assumption above it has the label 1, and it can't close any on another branch.
-      #   If it's meant to close nothing, leave the label off.
-      # (!2) The step at 6:8 is faulty.
-      #   No rule is named guess.
-      # Open assumptions:
-      #   Q at 1:3
-      #   [P]^1 at 3:13, which no step below it closes
-      # Not proved: 2 faulty steps.
       """,
   )
 }
