@@ -1,120 +1,369 @@
-// Compares the report with a plain model of lemmas, on proofs whose formulas are all letters.
 import random
+import server/scenarios
 import ./excerpt
 import ./helpers { lines_in }
+import ./lemma_model { Letter, Name, any_letter, any_typed, model, student_rules }
+import ./main { expect_report }
 import ./report
 import ./rules { read_rules }
 
-// `same` is sound, and the other two let any formula follow from any other.
-const student_rules = "A\n--- first\nB\n\nA\n--- second\nB\n\nA\n--- same\nA"
+test "a proved lemma is a rule for the proofs after it" with scenarios {
+  expect_report(
+    rules: """
+       [A]                              [A]
+        :                                :
+        B           A -> B    A         _|_       A    ~A
+      ------ ->I    ----------- ->E     --- ~I    ------- ~E
+      A -> B             B              ~A          _|_
+      """,
+    typed: """
+      Lemma MT: A -> B, ~B |- ~A
+      A -> B   [A]^1
+      -------------- ->E
+            B           ~B
+            -------------- ~E
+                 _|_
+                 --- ~I^1
+                 ~A
 
-type Name = first | second | same | extra
-type Letter = p | q
+        Lemma  Con :  A => B|-not B => not A   # contraposition
 
-// A proof goes from `start` through each of its steps. A goal has a name, premises and a
-// conclusion.
-data Typed { goal: (Name, List<Letter>, Letter)?, start: Letter, steps: [(Name, Letter); 2] }
+      A -> B   [~B]^1
+      --------------- MT
+            ~A
+         -------- ->I^1
+         ~B -> ~A
 
-// A rule or a proved lemma, with the names of the rules that it brings a warning for. `needs` has
-// the indexes of a lemma's proof and of all the proofs that --only shows with it.
-data Known {
-  name: Name,
-  premises: List<Letter>,
-  conclusion: Letter,
-  warnings: List<Name>,
-  needs: List<Int> = [],
+      P & Q -> A
+      -------------- Con
+      ~A -> ~(P & Q)
+      """,
+    exit_code: 0,
+    printed: """
+      # Proof 1, which ends on line 8
+
+      Lemma MT: A -> B, ~B |- ~A
+
+      A -> B   [A]^1
+      -------------- ->E
+            B              ~B
+            ----------------- ~E
+                   _|_
+                   --- ~I^1
+                   ~A
+
+      # Open assumptions:
+      #   A -> B at 2:1
+      #   ~B at 4:19
+      # Proved: A -> B, ~B |- ~A
+
+      # Proof 2, which ends on line 16
+
+      Lemma Con: A -> B |- ~B -> ~A
+
+      A -> B   [~B]^1
+      --------------- MT
+            ~A
+         -------- ->I^1
+         ~B -> ~A
+
+      # Open assumptions:
+      #   A -> B at 12:1
+      # Proved: A -> B |- ~B -> ~A
+
+      # Proof 3, which ends on line 20
+
+        P & Q -> A
+      -------------- Con
+      ~A -> ~(P & Q)
+
+      # Open assumptions:
+      #   P & Q -> A at 18:1
+      # Proved: P & Q -> A |- ~A -> ~(P & Q)
+      """,
+  )
 }
 
-fn Known.allows(self, name: Name, from: Letter, to: Letter) -> Bool {
-  @name == name and @premises.size == 1 and (@premises[0] != @conclusion or from == to)
+test "a branch can use what its own proof can, wherever it's typed" with scenarios {
+  expect_report(
+    rules: """
+      A    B       A & B       A & B
+      ------ &I    ----- &E    ----- &E
+      A & B          A           B
+
+       [A]                              [A]
+        :                                :
+        B           A -> B    A         _|_       A    ~A
+      ------ ->I    ----------- ->E     --- ~I    ------- ~E
+      A -> B             B              ~A          _|_
+      """,
+    typed: """
+       P
+      --- twice
+      P & P @early
+
+      Lemma id: ⊢ A -> A
+
+      [A]^1               Q & R
+      ------ ->I^1        ----- &E
+      A -> A                Q
+
+      Lemma twice: A |- A & A
+
+      ------ id
+      Q -> Q @late
+
+      A   A
+      ----- &I
+      A & A
+
+      P & P @early   Q -> Q @late
+      --------------------------- &I
+            P & P & (Q -> Q)
+      """,
+    exit_code: 0,
+    printed: """
+      # Proof 1, which ends on line 9
+
+      Lemma id: ⊢ A → A
+
+      [A]^1
+      ───── ->I^1
+      A → A
+
+      # No assumptions are open.
+      # Proved: ⊢ A → A
+
+      # Proof 2, which ends on line 9
+
+      Q ∧ R
+      ───── &E
+        Q
+
+      # Open assumptions:
+      #   Q ∧ R at 7:21
+      # Proved: Q ∧ R ⊢ Q
+
+      # Proof 3, which ends on line 18
+
+      Lemma twice: A ⊢ A ∧ A
+
+      A   A
+      ───── &I
+      A ∧ A
+
+      # Open assumptions:
+      #   A at 16:1
+      #   A at 16:5
+      # Proved: A ⊢ A ∧ A
+
+      # Proof 4, which ends on line 22
+
+        P
+      ───── twice   ───── id
+      P ∧ P         Q → Q
+      ─────────────────── &I
+        P ∧ P ∧ (Q → Q)
+
+      # Open assumptions:
+      #   P at 1:2
+      # Proved: P ⊢ P ∧ P ∧ (Q → Q)
+      """,
+  )
 }
 
-// Each proof takes seven lines, of which the first is its heading or is blank.
-fn Typed.text(self) -> Text {
-  var text = ""
-  if @goal is some((name, premises, conclusion)) {
-    text = "Lemma {name.name}: {premises.map(each => each.name).join(",")} |- {conclusion.name}"
-  }
+test "a lemma can't be used before its proof, within it, or if it failed" with scenarios {
+  expect_report(
+    rules: """
+      A    B       A & B       A & B
+      ------ &I    ----- &E    ----- &E
+      A & B          A           B
+      """,
+    typed: """
+      Lemma one: A |- B
+       A
+      --- two
+       B
 
-  text.add("\n{@start.name}\n")
-  for (name, letter) in @steps { text.add("--- {name.name}\n{letter.name}\n") }
-  text
+      Lemma two: A |- B
+       A
+      --- two
+       B
+
+      Lemma three: A & B |- B
+      A & B
+      ----- &E
+        A
+
+      P & Q          R
+      ----- three   --- one
+        Q            S
+        -------------- &I
+          Q & S
+      """,
+    exit_code: 1,
+    printed: """
+      # Proof 1, which ends on line 4
+
+      Lemma one: A |- B
+
+       A
+      --- two (!1)
+       B
+
+      # (!1) The step at 3:1 is faulty.
+      #   Lemma two, on line 6, isn't proved before this proof.
+      # Open assumptions:
+      #   A at 2:2
+      # Not proved: 1 faulty step.
+
+      # Proof 2, which ends on line 9
+
+      Lemma two: A |- B
+
+       A
+      --- two (!1)
+       B
+
+      # (!1) The step at 8:1 is faulty.
+      #   Lemma two, on line 6, isn't proved before this proof.
+      # Open assumptions:
+      #   A at 7:2
+      # Not proved: 1 faulty step.
+
+      # Proof 3, which ends on line 14
+
+      Lemma three: A & B |- B
+
+      A & B
+      ----- &E
+        A
+
+      # Open assumptions:
+      #   A & B at 12:1
+      # Not proved: it ends with A, and not with B.
+
+      # Proof 4, which ends on line 20
+
+      P & Q               R
+      ----- three (!1)   --- one (!2)
+        Q                 S
+        ------------------- &I
+               Q & S
+
+      # (!1) The step at 17:1 is faulty.
+      #   Lemma three, on line 11, isn't proved before this proof.
+      # (!2) The step at 17:15 is faulty.
+      #   Lemma one, on line 1, isn't proved before this proof.
+      # Open assumptions:
+      #   P & Q at 16:1
+      #   R at 16:16
+      # Not proved: 2 faulty steps.
+      """,
+  )
 }
 
-// `lines` has each proof's lines on lemmas that it can't use, its warnings and whether it's proved.
-// `needs` has a list for each proof, as in Known.
-data Model { lines: List<Text>, proved: List<Int>, needs: List<List<Int>> }
+test "a step that doesn't fit a lemma is explained as for a rule" with scenarios {
+  expect_report(
+    rules: """
+      A    B       A & B       A & B
+      ------ &I    ----- &E    ----- &E
+      A & B          A           B
+      """,
+    typed: """
+      Lemma &E: A & B & C |- A
+      A & B & C
+      --------- &E
+        A & B
+        ----- &E
+          A
 
-fn model(file: [Typed]) -> Model {
-  var lines = List<Text>()
-  var proved = List<Int>()
-  var all_needs = List<List<Int>>()
-  var known: List<Known> = [
-    Known { name: :first, premises: [:p], conclusion: :q, warnings: [:first] },
-    Known { name: :second, premises: [:p], conclusion: :q, warnings: [:second] },
-    Known { name: :same, premises: [:p], conclusion: :p, warnings: [] },
-  ]
-  for index, typed in file {
-    var reached = typed.start, warnings = List<Name>(), is_proved = true
-    var needs: List<Int> = [index]
-    for (name, letter) in typed.steps {
-      allowing = known.filter(rule => rule.allows(name, reached, letter))
-      reached = letter
-      if not allowing.is_empty() {
-        if allowing.all(rule => not rule.warnings.is_empty()) {
-          warnings.extend(allowing[0].warnings)
-        }
+      Lemma pair: A, B |- B & A
+      B   A
+      ----- &I
+      B & A
 
-        followed = allowing.first_where(rule => rule.warnings.is_empty()) else allowing[0]
-        needs.extend(followed.needs)
+      P & Q & R
+      --------- &E
+          P         [S]^1
+          --------------- pair^1
+               S & P
+               ----- &E
+                 R
 
-        continue
-      }
+      Lemma &E: A & (B & C) |- C
+      A & (B & C)
+      ----------- &E
+         B & C
+         ----- &E
+           C
+      """,
+    exit_code: 1,
+    printed: """
+      # Proof 1, which ends on line 6
 
-      is_proved = false
-      for at, other in file {
-        if other.goal?.0 != name { continue }
-        if not proved.has(at) { lines.push("#   Lemma {name.name}, on line {7 * at + 1},") }
-        if at < index { needs.extend(all_needs[at]) }
-      }
-    }
+      Lemma &E: A & B & C |- A
 
-    needs = Set.of(needs).keys()
-    if typed.goal is some((name, premises, conclusion)) {
-      is_proved = is_proved and reached == conclusion and premises.has(typed.start)
-      if is_proved {
-        proved.push(index)
-        known.push(Known { name, premises, conclusion, warnings, needs })
-      }
-    }
+      A & B & C
+      --------- &E
+        A & B
+        ----- &E
+          A
 
-    for name in Name.all {
-      if warnings.has(name) { lines.push("# Warning: {name.name},") }
-    }
+      # Open assumptions:
+      #   A & B & C at 2:1
+      # Proved: A & B & C |- A
 
-    lines.push(if is_proved { "# Proved" } else { "# Not proved" })
-    all_needs.push(needs)
-  }
+      # Proof 2, which ends on line 11
 
-  Model { lines, proved, needs: all_needs }
-}
+      Lemma pair: A, B |- B & A
 
-fn any_name(edit rng: random.Rng) -> Name { Name.all[rng.below(4)] }
+      B   A
+      ----- &I
+      B & A
 
-fn any_letter(edit rng: random.Rng) -> Letter { Letter.all[rng.below(2)] }
+      # Open assumptions:
+      #   B at 9:1
+      #   A at 9:5
+      # Proved: B, A |- B & A
 
-// Most goals are those that the proof reaches, so that lemmas get to build on each other.
-fn any_typed(edit rng: random.Rng) -> Typed {
-  start = any_letter(edit rng)
-  steps = [(any_name(edit rng), any_letter(edit rng)), (any_name(edit rng), any_letter(edit rng))]
-  name = any_name(edit rng)
-  goal: (Name, List<Letter>, Letter)? = match rng.below(5) {
-    0 => none
-    1 => (name, List.filled_by(rng.below(3), _ => any_letter(edit rng)), any_letter(edit rng))
-    else => (name, [start], steps[1].1)
-  }
+      # Proof 3, which ends on line 19
 
-  Typed { goal, start, steps }
+      P & Q & R
+      --------- &E
+          P          [S]^1
+          ---------------- pair^1 (!1)
+               S & P
+               ----- &E (!2)
+                 R
+
+      # (!1) The step at 16:5 is faulty.
+      #   pair goes from A, B to B & A, but it can't close [S]^1 at 15:15, or anything else above premise 2.
+      # (!2) The step at 18:10 is faulty.
+      #   &E goes from A & B to A, but A is already S, and the conclusion would make it R.
+      #   &E goes from A & B to B, but B is already P, and the conclusion would make it R.
+      #   &E goes from A & B & C to A, but premise 1 doesn't have the form A & B & C.
+      #   Lemma &E, on line 21, isn't proved before this proof.
+      # Open assumptions:
+      #   P & Q & R at 13:1
+      #   [S]^1 at 15:15, which no step below it closes
+      # Not proved: 2 faulty steps.
+
+      # Proof 4, which ends on line 26
+
+      Lemma &E: A & (B & C) |- C
+
+      A & (B & C)
+      ----------- &E
+         B & C
+         ----- &E
+           C
+
+      # Open assumptions:
+      #   A & (B & C) at 22:1
+      # Proved: A & (B & C) |- C
+      """,
+  )
 }
 
 test "lemmas are proved, used and warned of as in the model" (seed: u64) {
