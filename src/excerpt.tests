@@ -1,5 +1,9 @@
+// All the tests of --only. The first are of which sections it shows.
+import random
 import server/scenarios { CommandResult, run_command, write_file }
-import ./helpers { lines_in, short_rules }
+import ./guarantees { any_thesis, edges, with_slips }
+import ./helpers { classical, lines_in, short_rules }
+import ./lemma_model { Letter, Name, any_letter, any_typed, model }
 import ./main { refusal, right_proof, with_tool }
 import ./rules { read_rules }
 
@@ -83,6 +87,106 @@ test "a name matches letter for letter, however its accents are typed" {
   typed = [lemma(each("r\u{e9}it", "re\u{301}it"), ["same"])]
   expect excerpt_of(typed, each("r\u{e9}it", "re\u{301}it")) is not none
   expect excerpt_of(typed, each("reit", "R\u{e9}it", "r\u{e9}", "same", "")) is none
+}
+
+test "a section has the lemmas that its steps follow, and no others of their name" {
+  typed = [
+    "Lemma x: A & B |- A",
+    "A & B\n--- &E\nA",
+    "Lemma x: A & B |- B",
+    "A & B\n--- &E\nB",
+    "Lemma x: A & B |- B",
+    "A & B\n--- x\nB",
+    "Lemma &E: A & B |- A",
+    "A & B\n--- x\nA",
+    "\nP & Q\n--- &E\nP\n--- x\nQ",
+  ]
+  sections = report.check_all(typed.join("\n"), read_rules(classical), 80).sections
+  expect sections.map(section => section.lemmas_used.map(span => span.line))
+    == [[], [], [5], [1], []]
+}
+
+// These are on generated files.
+
+test "--only gives the model's sections unchanged, and they check the same again" (seed: u64) {
+  var rng = random.new(seed)
+  file = List.filled_by(20, _ => any_typed(edit rng))
+  whole = report.check_all(
+    file.map(typed => typed.text()).join("\n"),
+    read_rules(lemma_model.student_rules),
+    80,
+  )
+  sections = "\n{whole.text()}".split_text("\n# Proof ").map(rest => "# Proof {rest}")
+  wanted = model(file)
+  for name in Name.all {
+    named = List.filled_by(file.size, index => index).filter(index => file[index].goal?.0 == name)
+    shown = for_lemma(whole, name.name) else {
+      expect named.is_empty()
+      continue
+    }
+
+    needed = Set.of(named.flat_map(index => wanted.needs[index])).keys().sorted()
+    expect not named.is_empty()
+    expect shown.text() == needed.map(index => sections[index + 1]).join("\n")
+    expect shown.has_unproved == named.any(index => not wanted.proved.has(index))
+
+    again = report.check_all(shown.text(), read_rules(lemma_model.student_rules), 80)
+    expect lines_in(again.text(), [:warning, :last_line])
+      == lines_in(shown.text(), [:warning, :last_line])
+  }
+}
+
+// Whether the step whose bar is on the line with this index is faulty, once it's given these
+// letters.
+fn is_faulty_once_mended(text: Str, bar: Int, premise: Letter, conclusion: Letter) -> Bool {
+  var lines = text.lines().map(line => copy line)
+  lines[bar - 1] = premise.name
+  lines[bar + 1] = conclusion.name
+  report.check_all(lines.join("\n"), read_rules(lemma_model.student_rules), 80)
+    .text()
+    .contains("The step at {bar + 1}:1 is faulty.")
+}
+
+test "a step that's mended in a saved --only report is judged as in the whole file" (seed: u64) {
+  var rng = random.new(seed)
+  typed = List.filled_by(12, _ => any_typed(edit rng).text()).join("\n")
+  whole = report.check_all(typed, read_rules(lemma_model.student_rules), 80)
+  for name in Name.all {
+    saved = for_lemma(whole, name.name)?.text() else continue
+
+    // Each mark in a drawing is explained below it, with the step's place in the whole file.
+    lines = saved.lines()
+    marked = List
+      .filled_by(lines.size, at => at)
+      .filter(at => lines[at].starts_with("--- "))
+      .filter(at => lines[at].contains("(!"))
+    places = lines.filter_map(line => line.cut_text(") The step at ").1?.cut(':').0.to_int())
+    expect marked.size == places.size
+    for index, bar in marked {
+      (premise, conclusion) = (any_letter(edit rng), any_letter(edit rng))
+      expect is_faulty_once_mended(saved, bar, premise, conclusion)
+        == is_faulty_once_mended(typed, places[index] - 1, premise, conclusion)
+    }
+  }
+}
+
+test "with --only, the report checks the same again, warnings and all" {
+  var rng = random.new(2), helpers = 0
+  for round in 0..40 {
+    rules = read_rules(if round == 0 { classical } else { with_slips(edit rng) })
+    whole = report.check_all(any_thesis(edit rng, rules), rules, 1 + rng.below(40))
+    for name in [edges[0][0], edges[1][0]] {
+      shown = for_lemma(whole, name) else continue
+      again = report.check_all(shown.text(), rules, 80)
+      expect lines_in(again.text(), [:heading, :last_line])
+        == lines_in(shown.text(), [:heading, :last_line])
+      expect lines_in(again.text(), [:warning]) == lines_in(shown.text(), [:warning])
+      expect again.has_unproved == shown.has_unproved
+      helpers += shown.sections.count(section => section.heading?.name != name)
+    }
+  }
+
+  expect helpers > 10
 }
 
 // The rest run the whole command.

@@ -1,7 +1,6 @@
 // The proofs start from trees and rules that have been read. These tests start from text, and end
 // with what's printed.
 import random
-import ./excerpt
 import ./helpers { classical, lines_in, outline, value }
 import ./notation { parse }
 import ./page { Problem }
@@ -24,7 +23,7 @@ test "the sample rules are sound" {
 const formulas = ["P", "Q", "~P", "_|_", "P & Q", "P | Q", "P -> Q", "Q -> P", "~~P"]
 
 // What can be at the edge of a bar that has one, two or three premises.
-const edges: List<List<Text>> = [
+pub const edges: List<List<Text>> = [
   ["&E", "|I", "->I", "->I^1", "->I^2", "~I^1", "EFQ", "RAA^2"],
   ["&I", "&I^1", "->E", "~E"],
   ["|E", "|E^1", "|E^1,2"],
@@ -97,7 +96,7 @@ test "whatever is printed as proved agrees with the truth tables" {
 }
 
 // The sample rules, with about one in eight of their placeholders mistyped.
-fn with_slips(edit rng: random.Rng) -> Text {
+pub fn with_slips(edit rng: random.Rng) -> Text {
   var text = ""
   for c in classical.replace("RAA", "raa").chars {
     is_slip = c is 'A'..='C' and rng.below(8) == 0
@@ -147,7 +146,7 @@ test "with slips in the rules, each false result has a warning, and each warning
 }
 
 // Builds up a file of lemmas at random. Most of the attempts that aren't proved are left out.
-fn any_thesis(edit rng: random.Rng, rules: [Rule]) -> Text {
+pub fn any_thesis(edit rng: random.Rng, rules: [Rule]) -> Text {
   var text = "", tags = 0
   for _ in 0..300 {
     attempt = any_attempt(edit rng, [], edit tags)
@@ -193,25 +192,6 @@ test "through any lemmas, each false result has a warning, and the report checks
   }
 
   expect false_results > 20 and by_lemma > 20
-}
-
-test "with --only, the report checks the same again, warnings and all" {
-  var rng = random.new(2), helpers = 0
-  for round in 0..40 {
-    rules = read_rules(if round == 0 { classical } else { with_slips(edit rng) })
-    whole = report.check_all(any_thesis(edit rng, rules), rules, 1 + rng.below(40))
-    for name in [edges[0][0], edges[1][0]] {
-      shown = excerpt.for_lemma(whole, name) else continue
-      again = report.check_all(shown.text(), rules, 80)
-      expect lines_in(again.text(), [:heading, :last_line])
-        == lines_in(shown.text(), [:heading, :last_line])
-      expect lines_in(again.text(), [:warning]) == lines_in(shown.text(), [:warning])
-      expect again.has_unproved == shown.has_unproved
-      helpers += shown.sections.count(section => section.heading?.name != name)
-    }
-  }
-
-  expect helpers > 10
 }
 
 const damage = [

@@ -143,20 +143,3 @@ test "each proof's faults and open assumptions are listed where they were typed,
   // Each fault has one mark in a drawing, and one on its explanation.
   expect checked.text().count("(!") == 2 * wanted.count(line => line.ends_with("is faulty."))
 }
-
-test "a section has the lemmas that its steps follow, and no others of their name" {
-  typed = [
-    "Lemma x: A & B |- A",
-    "A & B\n--- &E\nA",
-    "Lemma x: A & B |- B",
-    "A & B\n--- &E\nB",
-    "Lemma x: A & B |- B",
-    "A & B\n--- x\nB",
-    "Lemma &E: A & B |- A",
-    "A & B\n--- x\nA",
-    "\nP & Q\n--- &E\nP\n--- x\nQ",
-  ]
-  sections = check_all(typed.join("\n"), read_rules(classical), 80).sections
-  expect sections.map(section => section.lemmas_used.map(span => span.line))
-    == [[], [], [5], [1], []]
-}

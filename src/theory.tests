@@ -1,6 +1,5 @@
 import random
 import server/scenarios
-import ./excerpt
 import ./helpers { lines_in }
 import ./lemma_model { Letter, Name, any_letter, any_typed, model, student_rules }
 import ./main { expect_report }
@@ -376,63 +375,4 @@ test "lemmas are proved, used and warned of as in the model" (seed: u64) {
   expect lines.size == wanted.size
   for index, line in lines { expect line.starts_with(wanted[index]) }
   expect checked.has_unproved == wanted.has("# Not proved")
-}
-
-test "--only gives the model's sections unchanged, and they check the same again" (seed: u64) {
-  var rng = random.new(seed)
-  file = List.filled_by(20, _ => any_typed(edit rng))
-  whole =
-    report.check_all(file.map(typed => typed.text()).join("\n"), read_rules(student_rules), 80)
-  sections = "\n{whole.text()}".split_text("\n# Proof ").map(rest => "# Proof {rest}")
-  wanted = model(file)
-  for name in Name.all {
-    named = List.filled_by(file.size, index => index).filter(index => file[index].goal?.0 == name)
-    shown = excerpt.for_lemma(whole, name.name) else {
-      expect named.is_empty()
-      continue
-    }
-
-    needed = Set.of(named.flat_map(index => wanted.needs[index])).keys().sorted()
-    expect not named.is_empty()
-    expect shown.text() == needed.map(index => sections[index + 1]).join("\n")
-    expect shown.has_unproved == named.any(index => not wanted.proved.has(index))
-
-    again = report.check_all(shown.text(), read_rules(student_rules), 80)
-    expect lines_in(again.text(), [:warning, :last_line])
-      == lines_in(shown.text(), [:warning, :last_line])
-  }
-}
-
-// Whether the step whose bar is on the line with this index is faulty, once it's given these
-// letters.
-fn is_faulty_once_mended(text: Str, bar: Int, premise: Letter, conclusion: Letter) -> Bool {
-  var lines = text.lines().map(line => copy line)
-  lines[bar - 1] = premise.name
-  lines[bar + 1] = conclusion.name
-  report.check_all(lines.join("\n"), read_rules(student_rules), 80)
-    .text()
-    .contains("The step at {bar + 1}:1 is faulty.")
-}
-
-test "a step that's mended in a saved --only report is judged as in the whole file" (seed: u64) {
-  var rng = random.new(seed)
-  typed = List.filled_by(12, _ => any_typed(edit rng).text()).join("\n")
-  whole = report.check_all(typed, read_rules(student_rules), 80)
-  for name in Name.all {
-    saved = excerpt.for_lemma(whole, name.name)?.text() else continue
-
-    // Each mark in a drawing is explained below it, with the step's place in the whole file.
-    lines = saved.lines()
-    marked = List
-      .filled_by(lines.size, at => at)
-      .filter(at => lines[at].starts_with("--- "))
-      .filter(at => lines[at].contains("(!"))
-    places = lines.filter_map(line => line.cut_text(") The step at ").1?.cut(':').0.to_int())
-    expect marked.size == places.size
-    for index, bar in marked {
-      (premise, conclusion) = (any_letter(edit rng), any_letter(edit rng))
-      expect is_faulty_once_mended(saved, bar, premise, conclusion)
-        == is_faulty_once_mended(typed, places[index] - 1, premise, conclusion)
-    }
-  }
 }
