@@ -1,5 +1,5 @@
 import random
-import ./helpers { classical, one_step }
+import ./helpers { classical }
 import ./rules { read_rules }
 
 test "each faulty step has the mark that its explanation has" {

@@ -1,7 +1,7 @@
 import random
 import server/scenarios
 import ./helpers { lines_in }
-import ./lemma_model { Letter, Name, any_letter, any_typed, model, student_rules }
+import ./lemma_model { any_typed, model, student_rules }
 import ./main { expect_report }
 import ./report
 import ./rules { read_rules }
