@@ -1,17 +1,56 @@
 # prooftree
 
-Checks natural deduction proofs that are typed as trees, against rules that you supply. It marks the
-faulty steps, lists the assumptions that are still open, warns if a proof relies on an unsound rule,
-and redraws each proof compactly. A result can be stated as a lemma, proved once and used as a rule.
+prooftree checks natural deduction proofs that you type as trees, with the premises above a bar, the
+conclusion below it and a rule's name at its edge. You supply the rules, so it suits any logic of "and",
+"or", "not" and "implies" whose rules can be drawn that way. It marks the faulty steps, lists the
+assumptions that are still open, warns you if a proof relies on an unsound rule, and redraws each proof
+compactly. You can also state a result as a lemma, prove it once and then use it as a rule.
 
-Build it with `stet build`, which writes `tmp/main`, and copy that to your PATH as `prooftree`.
+## Checking a proof
 
-    prooftree [--width N] [--only NAME] RULES [PROOFS]
+Build the program in this folder, and put it on your PATH:
 
-With no PROOFS, it reads standard input. It exits with 0 if every proof is proved, 1 if a step is faulty
-or a lemma isn't proved, 2 if a file can't be read or understood, and 3 if output was lost. If the
-reader of a pipe closes it early, as `head` does, it stops quietly with 141. `--only` narrows the report
-and the exit code to [one lemma](#working-on-one-lemma).
+    $ stet build -o tmp/prooftree
+    $ export PATH="$PWD/tmp:$PATH"
+
+Type a proof in a text file. This one, [examples/swap.proof](examples/swap.proof), assumes `P & Q` under the
+label 1, and closes that assumption in its last step:
+
+    [P & Q]^1       [P & Q]^1
+    --------- &E    --------- &E
+        Q               P
+        ----------------- &I
+              Q & P
+          -------------- ->I^1
+          P & Q -> Q & P
+
+Give prooftree a file of rules and then your proof. It redraws the proof, and says what has been proved:
+
+    $ prooftree examples/classical.rules examples/swap.proof
+    # Proof 1, which ends on line 7
+
+    [P & Q]^1      [P & Q]^1
+    --------- &E   --------- &E
+        Q              P
+        ---------------- &I
+             Q & P
+         -------------- ->I^1
+         P & Q -> Q & P
+
+    # No assumptions are open.
+    # Proved: |- P & Q -> Q & P
+
+The proof in [examples/mistakes.proof](examples/mistakes.proof) has two faulty steps:
+
+    # The first step reaches into another branch, and the second affirms the consequent.
+
+            Q
+        ---------- ->I^1
+          P -> Q               [Q]^1
+        ------------------------------ ->E
+                      P
+
+The report marks each of them, explains it, and gives its place as line:column in your file:
 
     $ prooftree examples/classical.rules examples/mistakes.proof
     # Proof 1, which ends on line 7
@@ -33,22 +72,11 @@ and the exit code to [one lemma](#working-on-one-lemma).
     #   [Q]^1 at 5:28, which no step below it closes
     # Not proved: 2 faulty steps.
 
-Places are given as line:column in your file. The output is itself a file of proofs, so you can save
-it, mend it and check it again. The redrawing joins your branches, and splits them again to stay
-within `--width` (80 by default). A single step that's wider than that is drawn whole, and keeps
-any branches that fit in the columns that it needs anyway. If that leaves a proof too wide, and
-`--width 1` would make it fit, it's split as for `--width 1` instead. So whenever `--width 1` draws
-a proof within N columns, `--width N` does too.
+A report is itself a file of proofs, so you can save it, mend it and check it again.
 
 ## Typing a proof
 
-    [P & Q]^1       [P & Q]^1
-    --------- &E    --------- &E
-        Q               P
-        ----------------- &I
-              Q & P
-          -------------- ->I^1
-          P & Q -> Q & P
+The columns decide which premises belong to which bar, so type in a font of fixed width.
 
 - **A bar** is three or more of `-` or `─`, with the rule's name at its left or right edge, at most one
   space away. Its premises are on the line above and its conclusion on the line below, and each has to
@@ -65,6 +93,8 @@ a proof within N columns, `--width N` does too.
   label.
 - **To continue a branch elsewhere,** write a premise such as `P & Q @left`, and end another tree in
   the file with `P & Q @left`. See [examples/distribute.proof](examples/distribute.proof).
+
+A formula is made of letters, parentheses and these signs, which you can spell in any of these ways:
 
 | From tightest to loosest | Spellings |
 |-|-|
@@ -93,6 +123,18 @@ any of them. No rules are built in, so start from [examples/classical.rules](exa
 
 Falsum is the only constant, so `F`, `False`, `T` and `true` are placeholders like any other letter,
 and a rule that has one of them will fit any formula there.
+
+## Options and exit codes
+
+    prooftree [--width N] [--only NAME] RULES [PROOFS]
+
+If you leave out PROOFS, the program reads standard input. `--width` sets [the width of the
+redrawing](#the-width-of-the-redrawing), and `--only` narrows the report and the exit code to [one
+lemma](#working-on-one-lemma).
+
+It exits with 0 if every proof is proved, 1 if a step is faulty or a lemma isn't proved, 2 if a file can't
+be read or understood, and 3 if output was lost. If the reader of a pipe closes it early, as `head` does,
+it stops quietly with 141.
 
 ## Lemmas
 
@@ -137,6 +179,8 @@ can't use, whether that one failed, comes later or is the one being proved:
     #   Lemma MT, on line 3, isn't proved before this proof.
 
 ## Working on one lemma
+
+In a long file, you can ask for the report on just one lemma:
 
     $ prooftree --only MT examples/classical.rules examples/lemma.proof
 
@@ -183,13 +227,26 @@ A warning changes no mark, open assumption or exit code, so **a run that exits w
 one.** An unsound rule that no proof relies on isn't mentioned. And "sound" means classically sound, so
 RAA gets no warning even if you meant your logic to be intuitionistic.
 
+## The width of the redrawing
+
+The redrawing joins your branches, and splits them again to stay within `--width`, which is 80 columns by
+default. A single step that's wider than that is drawn whole, and keeps any branches that fit in the
+columns that it needs anyway. If that leaves a proof too wide, it's split as for `--width 1` instead, but
+only if that makes it fit. So whenever `--width 1` draws a proof within N columns, `--width N` does too.
+
 ## What's proved, and what's tested
 
-Stet's compiler proves the rules below about prooftree itself. They all assume that the jobs under "Only
-tested" are done right, such as finding what's on each line and reading a formula. They don't cover
-`--help`, a refused command line or a run that doesn't finish.
+prooftree is written in Stet, whose compiler proves claims about a program for every input. In short, it's
+proved that the right steps are found faulty, the right assumptions are left open, and "Proved" is only said
+of a proof that follows from your rules. Reading your text, explaining a fault and redrawing are only tested.
+`stet prove` checks the claims, and `stet test --scripts` runs the tests.
 
-Proved, for any file of proofs that's accepted:
+### What's proved
+
+All of this assumes that the jobs under "What's only tested" are done right, such as finding what's on each
+line and reading a formula. It doesn't cover `--help`, a refused command line or a run that doesn't finish.
+
+These hold for any file of proofs that's accepted:
 
 - Each statement and bar is in the trees once. Each premise is on the line above its bar, each
   conclusion is on the line below, and both share a column with it.
@@ -198,11 +255,10 @@ Proved, for any file of proofs that's accepted:
 - Each bar becomes a step that's checked, with the name and labels at its edge and with its own
   premises and conclusion.
 
-Proved, for each pair of neighboring lines inside a tree: they're accepted exactly when each premise is
-over one bar, and each bar has one conclusion of its own. Each bar then gets just the premises that
-are over it, in order.
+Two neighboring lines inside a tree are accepted exactly when each premise is over one bar, and each bar
+has one conclusion of its own. Each bar then gets just the premises that are over it, in order.
 
-Proved, for any proof and rules once they have been read, where a lemma that it can use counts as a rule:
+These hold for any proof and rules once they have been read, where a lemma that it can use counts as a rule:
 
 - A step is found faulty exactly when one of its labels closes nothing, or no rule of its name fits it.
   To fit, each placeholder has to stand for one formula throughout the step's premises, its conclusion
@@ -215,7 +271,7 @@ Proved, for any proof and rules once they have been read, where a lemma that it 
   its open assumptions are. So does any proof with no faults, if all the rules in your file agree with
   the classical truth tables. Both hold through any chain of lemmas.
 
-Proved, of lemmas:
+These hold for lemmas:
 
 - In a file that's accepted, each heading is given to the first proof that ends below it.
 - A proof can use just your rules and then the lemmas that are proved before it, in order.
@@ -224,7 +280,7 @@ Proved, of lemmas:
 - If a proof has no faults, your rules alone derive its conclusion from its open assumptions, whichever
   lemmas it uses. "Derive" is as in the textbooks, and is defined in src/derivation.stet.
 
-Proved, of the full report:
+These hold for the full report:
 
 - It has a section for each proof, in order.
 - A section ends with "Not proved" if a step is faulty. So does a lemma's, if its proof has another
@@ -236,7 +292,7 @@ Proved, of the full report:
 - Without `--only`, an exit code of 0 means that every proof is proved, and 1 that some proof isn't. In
   both cases the whole report was sent to standard output.
 
-Proved, of `--only`:
+These hold with `--only`:
 
 - The report has the section of each lemma of that name, and ends with the last of them. All of its
   sections are the full report's own, unchanged and in order.
@@ -248,23 +304,25 @@ Proved, of `--only`:
 - Once the file has been checked, it exits with 2 exactly when no lemma has the name.
 - A proof has the same faulty steps and open assumptions without the lemmas that it doesn't use.
 
-Only tested:
+### What's only tested
 
-- Reading the command line, refusing a bad one, and passing on the right files and width.
-- Finding the lines, comments and headings in a file, and the statements, bars, names and columns on
-  each line. That includes refusing a comment that touches something or cuts a proof.
-- Reading and printing a formula or a heading.
-- That checking the report again gives the same lemmas and the same last lines, with or without `--only`.
-- That a faulty step which is mended in a saved `--only` report is judged as in the whole file.
-- Turning a rule's tree into a rule, with its place and in the order of the bars.
-- That a warning's placeholders are sorted, that its row is the first that fails, and that a section has
-  no other warnings further up.
-- That a whole file which is well drawn is accepted, and that its premises stay in order from line to line.
-- The rest of a section's words: its title, its lists of faults and open assumptions with their places,
-  the lemmas that a step is told it can't use, and the order of the formulas that a lemma doesn't assume.
-- The redrawing, on generated proofs: it reads back as the same proof, each mark is on its own step, and
-  a piece goes past `--width` only as far as its last step would by itself. It fits whenever `--width 1`
-  would make it fit.
+Tests check the following on chosen and generated inputs, but none of it is proved.
+
+- The command line is read, a bad one is refused, and the right files and width are passed on.
+- The lines, comments and headings in a file are found, and so are the statements, bars, names and columns
+  on each line. A comment that touches something or cuts a proof is refused.
+- Formulas and headings are read and printed correctly.
+- Checking the report again gives the same lemmas and the same last lines, with or without `--only`.
+- A faulty step that's mended in a saved `--only` report is judged as in the whole file.
+- Each rule's tree is turned into a rule, with its place and in the order of the bars.
+- A warning's placeholders are sorted, its row is the first that fails, and a section has no other warnings
+  further up.
+- A whole file that's well drawn is accepted, and its premises stay in order from line to line.
+- The rest of a section's words are right. They are its title, its lists of faults and open assumptions with
+  their places, the lemmas that a step is told it can't use, and the order of the formulas that a lemma
+  doesn't assume.
+- The redrawing reads back as the same proof, and each mark is on its own step. A piece goes past `--width`
+  only as far as its last step would by itself, and a proof fits whenever `--width 1` would make it fit.
 
 ## Large input
 
@@ -282,3 +340,8 @@ A lemma's proof is checked once, however often it's used. A chain of 2,000 lemma
 before it twice, takes a few hundredths of a second, and one of 20,000 takes about a second. It's slower
 if thousands share one name, since a step is tried against each in turn: 2,000 can take a second. So can
 a step that uses a lemma of 10,000 premises. Each of these times grows with the square of the number.
+
+A faulty step is told of every lemma of its name that it can't use. So 2,000 unproved lemmas of one name,
+each with a step of that name, give a report of 236 MB.
+
+Very long lines are slow: 50,000 proofs side by side take about 4 seconds.

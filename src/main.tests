@@ -126,3 +126,21 @@ test "a proof in mixed spellings, with a byte order mark and CR LF, is redrawn a
     expect run_command("-w 99 -w 24 my.rules my.proof") == CommandResult { stdout: "{printed}\n" }
   })
 }
+
+const readme: Str = embed "../README.md"
+const swap_example: Str = embed "../examples/swap.proof"
+const mistakes_example: Str = embed "../examples/mistakes.proof"
+
+fn indented(text: Str) -> Text {
+  text.lines().map(line => "{"    {line}".trim_end()}\n").join("")
+}
+
+test "README.md shows its first examples as they're typed, and as they're reported" with scenarios {
+  (name, typed) = each(("swap", swap_example), ("mistakes", mistakes_example))
+  command = "$ prooftree examples/classical.rules examples/{name}.proof"
+  expect readme.contains("\n\n{indented(typed)}\n")
+  with_tool(() => {
+    printed = run_command("rules", input: typed).stdout
+    expect readme.contains("{indented("{command}\n{printed}")}\n")
+  })
+}
