@@ -42,12 +42,13 @@ pub fn Writer.write(edit self, number: Int, judged: Judgment) -> Section {
   stated: Text = if judged.goal is some(heading) { "{heading.show(@style)}\n\n" } else { "" }
   drawing = @pen.redraw(judged.tree, marks_of(judged.verdict))
   remarks = wording.describe(judged.verdict, @unproved, @style).join("\n# ")
+  ending = ending_of(judged, @style)
   if judged.is_proved() and judged.goal is some(heading) {
     @unproved[heading.name].retain(other => other.span != heading.span)
   }
 
   Section {
-    text: "# {title}\n\n{stated}{drawing}\n# {remarks}{ending_of(judged, @style)}",
+    text: "# {title}\n\n{stated}{drawing}\n# {remarks}{ending}",
     heading: judged.goal,
     is_proved: judged.is_proved(),
     lemmas_used: judged.lemmas_used(),
